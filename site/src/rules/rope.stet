@@ -14,7 +14,7 @@ pub fn encloses(posts: [Point], point: Point) -> Bool {
 
 // From outside the rope, all the posts are within less than half of the horizon. This says whether
 // that is so, with `first` at the counterclockwise end.
-fn fans_out_from(first: Point, posts: [Point], eye: Point) -> Bool {
+pub fn fans_out_from(first: Point, posts: [Point], eye: Point) -> Bool {
   posts.all(post => {
     side = cross(eye, first, post)
     side > 0 or (side == 0 and dot(eye, first, post) > 0)
