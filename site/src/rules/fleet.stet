@@ -1,0 +1,52 @@
+// A nation: three rowboats, a buoy, and the rope around them.
+import ./grid { Point }
+import ./rope
+
+pub type Side = west | east
+
+pub fn Side.other(self) -> Side {
+  if self == :west { :east } else { :west }
+}
+
+pub type Boat = Int where 0 <= it < 3
+
+// A move names a boat, so the buoy can never be moved.
+pub data Move { boat: Boat, to: Point }
+
+pub data Fleet { buoy: Point, boats: [Point; 3] }
+
+pub fn Fleet.starting(side: Side) -> Fleet {
+  west = Fleet {
+    buoy: Point { x: 4, y: 6 },
+    boats: [Point { x: 3, y: 4 }, Point { x: 1, y: 6 }, Point { x: 3, y: 8 }],
+  }
+
+  if side == :west { return west }
+  Fleet {
+    buoy: west.buoy.opposite(),
+    boats: [west.boats[0].opposite(), west.boats[1].opposite(), west.boats[2].opposite()],
+  }
+}
+
+pub fn Fleet.vessels(self) -> [Point; 4] { [@buoy, @boats[0], @boats[1], @boats[2]] }
+
+// Whether the point is in this nation's waters. Both nations use it, so a point on a border is
+// inside for either of them.
+pub fn Fleet.claims(self, point: Point) -> Bool { rope.encloses(@vessels(), point) }
+
+pub fn Fleet.border(self) -> List<Point> { rope.corners(@vessels()) }
+
+pub fn Fleet.rope_needed(self) -> Int { rope.length(@vessels()) }
+
+pub fn Fleet.area(self) -> F64 { rope.area(@vessels()) }
+
+pub fn Fleet.after(self, move: Move) -> Fleet {
+  claim result.buoy == @buoy
+  claim every boat: Boat {
+    result.boats[boat] == if boat == move.boat { move.to } else { @boats[boat] }
+  }
+
+  var moved = self
+  moved.boats[move.boat] = move.to
+  moved
+}

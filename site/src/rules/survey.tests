@@ -1,0 +1,13 @@
+test "every sea has its grounds apart, and is the same from both sides" (number: SeaNumber) {
+  sea = chart(number)
+  places = Set.of(sea.grounds.map(ground => ground.at))
+  expect sea.grounds.size == 34 and places.size == 34
+  for place in places {
+    expect places.has(Point { x: 14 - place.x, y: 12 - place.y })
+    expect not sea.is_occupied(place)
+  }
+
+  expect sea.haul(:west) == sea.haul(:east)
+}
+
+expect chart(7) == chart(7) and chart(7) != chart(8)
