@@ -1,0 +1,125 @@
+// A game of twelve rounds. In each, the west moves a boat, the east moves a boat, and then both
+// haul in their nets.
+import ./fleet { Fleet, Move, Side }
+import ./grid
+import ./moves { Refusal }
+import ./rope
+import ./sea { Sea }
+import ./survey { SeaNumber }
+
+pub const round_count = 12
+
+// Each nation's rope, in leagues. It gains one every round, so a border that fitted still fits.
+pub fn rope_in_round(round: Int) -> Int { 15 + min(round, round_count) }
+
+pub data Turn { side: Side, move: Move, before: Sea }
+
+pub fn Turn.after(self) -> Sea { @before.after(@side, @move) }
+
+pub type Game {
+  pub readonly sea: Sea,
+  pub readonly turns: List<Turn>,
+  // The sea as it stood at the end of each round, when the nets came in.
+  pub readonly rounds: List<Sea>,
+}
+  claim @turns.size <= 2 * round_count and @rounds.size == @turns.size / 2
+  // Each rope is always long enough.
+  claim every side: Side {
+    @sea.fleet(side).rope_needed() <= rope_in_round(@rounds.size + 1) * rope.league
+  }
+  // No two vessels share a point.
+  claim are_apart(@sea.west, @sea.east)
+
+spec fn are_apart(west: Fleet, east: Fleet) -> Bool {
+  every i in 0..4 {
+    every j in 0..4 {
+      west.vessels()[i] != east.vessels()[j]
+        and (i == j or west.vessels()[i] != west.vessels()[j])
+        and (i == j or east.vessels()[i] != east.vessels()[j])
+    }
+  }
+}
+
+pub fn Game.new(number: SeaNumber) -> Game {
+  sea = survey.chart(number)
+  if max(sea.west.rope_needed(), sea.east.rope_needed()) > rope_in_round(1) * rope.league {
+    panic("the first rope doesn't go around the starting fleets")
+  }
+
+  Game { sea, turns: [], rounds: [] }
+}
+
+pub fn Game.is_over(self) -> Bool { @rounds.size == round_count }
+
+// The round that's being played, counting from 1, or the last one once the game is over.
+pub fn Game.round(self) -> Int { min(@rounds.size + 1, round_count) }
+
+pub fn Game.to_move(self) -> Side {
+  if @turns.size % 2 == 0 { :west } else { :east }
+}
+
+pub fn Game.rope(self) -> Int { rope_in_round(@round()) }
+
+pub fn Game.score(self, side: Side) -> Int { @rounds.sum(sea => sea.haul(side)) }
+
+// The nation that has landed more fish, or none if they're level.
+pub fn Game.leader(self) -> Side? {
+  claim every side: Side { (result == side) == (@score(side) > @score(side.other())) }
+
+  (west, east) = (@score(:west), @score(:east))
+  if west == east { none } else if west > east { :west } else { :east }
+}
+
+pub fn Game.refusal(self, move: Move) -> Refusal? {
+  if @is_over() { return :game_over }
+  moves.refusal(@sea, @to_move(), move, @rope())
+}
+
+pub fn Game.play(edit self, move: Move) {
+  spec side = old @to_move()
+  spec moved = (old @sea.fleet(side)).after(move)
+  claim succeeds
+    == (old @turns.size < 24
+      and grid.squared_distance(old @sea.fleet(side).boats[move.boat], move.to) <= 9
+      and not old @sea.is_occupied(move.to)
+      and moved.rope_needed() <= old @rope() * rope.league)
+  claim if fails { identical(self, old self) }
+
+  // One boat moves, and then it's the other nation's turn.
+  claim if succeeds {
+    @sea.fleet(side) == moved and @sea.fleet(side.other()) == old @sea.fleet(side.other())
+  }
+
+  claim if succeeds {
+    @turns.size == old @turns.size + 1 and @to_move() == side.other()
+  }
+
+  // The nets come in once a round, after the east's move.
+  claim if succeeds {
+    every nation: Side {
+      @score(nation)
+        == old @score(nation)
+          + if side == :east { (old @sea).after(side, move).haul(nation) } else { 0 }
+    }
+  }
+
+  if @refusal(move) is some(why) { fail why }
+  turn = Turn { side: @to_move(), move, before: @sea }
+  @sea = turn.after()
+  if turn.side == :east {
+    @rounds.push(@sea)
+    @sea = @sea.next_season()
+  }
+
+  @turns.push(turn)
+}
+
+// Plays these moves from the start, and stops at any that the rules refuse.
+pub fn Game.replay(number: SeaNumber, played: [Move]) -> Game {
+  var game = Game(number)
+  for move in played {
+    game.play(move) catch _ { break }
+  }
+
+  game
+}
