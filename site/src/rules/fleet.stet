@@ -17,8 +17,8 @@ pub data Fleet { buoy: Point, boats: [Point; 3] }
 
 pub fn Fleet.starting(side: Side) -> Fleet {
   west = Fleet {
-    buoy: Point { x: 4, y: 6 },
-    boats: [Point { x: 3, y: 4 }, Point { x: 1, y: 6 }, Point { x: 3, y: 8 }],
+    buoy: Point { x: 3, y: 5 },
+    boats: [Point { x: 2, y: 3 }, Point { x: 0, y: 5 }, Point { x: 2, y: 7 }],
   }
 
   if side == :west { return west }

@@ -80,7 +80,7 @@ pub fn Game.play(edit self, move: Move) {
   spec moved = (old @sea.fleet(side)).after(move)
   claim succeeds
     == (old @turns.size < 24
-      and grid.squared_distance(old @sea.fleet(side).boats[move.boat], move.to) <= 9
+      and grid.squared_distance(old @sea.fleet(side).boats[move.boat], move.to) <= 16
       and not old @sea.is_occupied(move.to)
       and moved.rope_needed() <= old @rope() * rope.league)
   claim if fails { identical(self, old self) }

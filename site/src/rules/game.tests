@@ -2,29 +2,28 @@ import ./helpers { at }
 
 fn row(boat: fleet.Boat, to: Str) -> Move { Move { boat, to: at(to) } }
 
-// The west's boats start at D5, B7 and D9, and its buoy is at E7.
-test "a boat rows up to three leagues, to a point that's free" {
+// The west's boats start at C4, A6 and C8, and its buoy is at D6.
+test "a boat rows up to four leagues, to a point that's free" {
   var game = Game(1)
-  expect game.play(row(0, "G6")) fails Refusal.too_far
-  expect game.play(row(0, each("D5", "E7", "B7"))) fails Refusal.occupied
-  game.play(row(0, "G5"))
-  expect game.sea.west.boats[0] == at("G5") and game.to_move() == :east
+  expect game.play(row(0, "G5")) fails Refusal.too_far
+  expect game.play(row(0, each("C4", "D6", "A6"))) fails Refusal.occupied
+  game.play(row(0, "G4"))
+  expect game.sea.west.boats[0] == at("G4") and game.to_move() == :east
 }
 
 test "a move that the rope won't stretch to is allowed once the rope has grown" {
-  // With boats at D2, B7 and D9, the rope takes 5.39 + 2.83 + 2.24 + 5.10 = 15.55 leagues.
-  var game = Game.replay(1, [row(0, "D2"), row(1, "M7")])
+  var game = Game.replay(1, [row(0, "G4"), row(1, "L6")])
   expect game.rope() == 17
 
-  // Rowing on to D1 takes 6.32 + 2.83 + 2.24 + 6.08 = 17.47.
-  expect game.play(row(0, "D1")) fails Refusal.rope_too_short
-  game.play(row(1, "C7"))
-  game.play(row(1, "N7"))
-  game.play(row(0, "D1"))
+  // With boats at H3, A6 and C8, the rope takes 7.62 + 7.07 + 2.83 = 17.52 leagues.
+  expect game.play(row(0, "H3")) fails Refusal.rope_too_short
+  game.play(row(0, "G3"))
+  game.play(row(1, "M6"))
+  game.play(row(0, "H3"))
 }
 
 test "a replay stops at the first move that's refused" {
-  expect Game.replay(1, [row(0, "G5"), row(0, "A1"), row(1, "M7")]).turns.size == 1
+  expect Game.replay(1, [row(0, "G4"), row(0, "A1"), row(1, "L6")]).turns.size == 1
 }
 
 test "any game lasts twelve rounds, and the score is the sum of its hauls" (

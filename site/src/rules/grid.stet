@@ -1,8 +1,8 @@
 // The points of the chart. Everything here is in whole numbers, so a ground that is exactly on a
 // border is never pushed to one side of it by rounding.
 
-pub const columns = 15
-pub const rows = 13
+pub const columns = 13
+pub const rows = 11
 
 pub type Column = Int where 0 <= it < columns
 pub type Row = Int where 0 <= it < rows
@@ -47,5 +47,5 @@ pub fn dot(eye: Point, a: Point, b: Point) -> Int {
 }
 
 expect Point { x: 2, y: 6 }.name() == "C7"
-expect Point { x: 2, y: 1 }.opposite() == Point { x: 12, y: 11 }
-expect point_at(15, 0) is none and point_at(0, -1) is none
+expect Point { x: 2, y: 1 }.opposite() == Point { x: 10, y: 9 }
+expect point_at(13, 0) is none and point_at(0, -1) is none

@@ -5,7 +5,7 @@ import ./rope
 import ./sea { Sea }
 
 // The most leagues that a boat covers in one turn, as the gull flies.
-pub const reach = 3
+pub const reach = 4
 
 pub type Refusal = too_far | occupied | rope_too_short | game_over
 

@@ -10,7 +10,7 @@ fn overlapping() -> Sea {
       ground_at("C5", shoal: 2),
       ground_at("F4", shoal: 3),
       ground_at("J7"),
-      ground_at("N9", shoal: 2),
+      ground_at("M9", shoal: 2),
     ],
   }
 }

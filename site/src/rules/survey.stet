@@ -4,7 +4,7 @@ import ./fleet { Fleet }
 import ./grid { Point, all_points, squared_distance }
 import ./sea { Ground, Sea }
 
-pub const ground_count = 34
+pub const ground_count = 24
 
 pub const last_sea = 9999
 
@@ -16,7 +16,7 @@ pub fn chart(number: SeaNumber) -> Sea {
   claim result.west == Fleet.starting(:west) and result.east == Fleet.starting(:east)
 
   var sea = Sea { west: Fleet.starting(:west), east: Fleet.starting(:east), grounds: [] }
-  var points = all_points()
+  var points = lottery_tickets()
   var rng = random.new(number)
   rng.shuffle(edit points)
 
@@ -28,6 +28,13 @@ pub fn chart(number: SeaNumber) -> Sea {
   }
 
   sea
+}
+
+// A point has more tickets the nearer it is to the middle column. With the fish spread evenly, each
+// nation does best to stay at home, and the two never meet.
+fn lottery_tickets() -> List<Point> {
+  middle = grid.columns / 2
+  all_points().flat_map(point => List.filled(middle - (point.x - middle).abs(), point))
 }
 
 // No ground is on the edge of the chart, under a vessel or right beside another ground.

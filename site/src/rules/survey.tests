@@ -1,9 +1,9 @@
 test "every sea has its grounds apart, and is the same from both sides" (number: SeaNumber) {
   sea = chart(number)
   places = Set.of(sea.grounds.map(ground => ground.at))
-  expect sea.grounds.size == 34 and places.size == 34
+  expect sea.grounds.size == 24 and places.size == 24
   for place in places {
-    expect places.has(Point { x: 14 - place.x, y: 12 - place.y })
+    expect places.has(Point { x: 12 - place.x, y: 10 - place.y })
     expect not sea.is_occupied(place)
   }
 
