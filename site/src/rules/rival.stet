@@ -1,0 +1,67 @@
+// The nations that the page plays, and how they choose a move.
+import ./appraisal { Horizon, appraise }
+import ./fleet { Move, Side }
+import ./game { Game, rope_in_round, round_count }
+import ./grid { squared_distance }
+import ./moves { legal_moves, refusal }
+import ./sea { Sea }
+
+// What a landed fish is worth to a rival.
+const landed_worth = 10
+
+// `spite` is the worth of a fish that's only spoiled, and `sloth` is the cost of rowing, for each
+// squared league.
+pub table Rival | spite: Int | sloth: Int | horizon: Horizon | plans_ahead: Bool {
+  duchy         | 6          | 1          | 1                | false
+  principality  | 7          | 0          | 2                | false
+  empire        | 9          | 0          | 3                | true
+}
+
+// No rival thinks that disputed water is as good as its own, and every one likes to spoil yours.
+claim every rival: Rival { 0 < rival.spite < landed_worth }
+
+pub data Plan { move: Move, worth: Int }
+
+fn Rival.worth_of(self, sea: Sea, side: Side, round: Int) -> Int {
+  hauls_left = round_count + 1 - round
+  found = appraise(sea, side, hauls_left.clamp(1, @horizon))
+  landed_worth * found.profit() + @spite * found.disputed
+}
+
+// A long wedge needs rope, which another boat may have to give up first. Such a move looks poor
+// until the one after it is counted too.
+fn Rival.best_sequel(self, sea: Sea, side: Side, round: Int) -> Int {
+  sequels = legal_moves(sea, side, rope_in_round(round))
+  sequels.map(move => @worth_of(sea.after(side, move), side, round)).max() else 0
+}
+
+fn Rival.rate(self, sea: Sea, side: Side, round: Int, move: Move) -> Int {
+  moved = sea.after(side, move)
+  effort = @sloth * squared_distance(sea.fleet(side).boats[move.boat], move.to)
+  worth = @worth_of(moved, side, round) - effort
+  if not @plans_ahead or round == round_count { return worth }
+  worth + @best_sequel(moved.next_season(), side, round + 1)
+}
+
+// Every legal move, with the best first. Of two that are worth the same, the one that leaves more
+// rope to spare comes first, which keeps a wedge thin.
+fn Rival.rank(self, sea: Sea, side: Side, round: Int) -> List<Plan> {
+  claim every plan in result { refusal(sea, side, plan.move, rope_in_round(round)) is none }
+  claim result.size == legal_moves(sea, side, rope_in_round(round)).size
+  claim every plan in result { plan.worth == @rate(sea, side, round, plan.move) }
+  claim every plan in result { plan.worth <= result[0].worth }
+
+  var plans = legal_moves(sea, side, rope_in_round(round))
+    .map(move => Plan { move, worth: @rate(sea, side, round, move) })
+  plans.sort_by(plan => sea.fleet(side).after(plan.move).rope_needed())
+  plans.sort_by(plan => -plan.worth)
+  plans
+}
+
+// The moves that this rival would consider now, with its choice first.
+pub fn Rival.plans(self, game: Game) -> List<Plan> {
+  claim every plan in result { game.refusal(plan.move) is none }
+
+  if game.is_over() { return [] }
+  @rank(game.sea, game.to_move(), game.round())
+}
