@@ -19,7 +19,7 @@ fn paint_tint(pen: Pen, border: [Spot], side: Side) {
   pen.save()
   trace_loop(pen, border)
   pen.clip()
-  fill(pen, if side == :west { "rgb(255 150 120 / 0.42)" } else { "rgb(130 150 255 / 0.42)" })
+  fill(pen, if side == :west { "rgb(255 176 150 / 0.66)" } else { "rgb(165 180 255 / 0.6)" })
   for width in [34.0, 16.0] { stroke(pen, color(side, opacity: 0.1), width) }
   pen.restore()
 }

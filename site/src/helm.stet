@@ -1,0 +1,98 @@
+// The move that a player is putting together: which boat, and where to.
+import ./rules/fleet { Boat, Move }
+import ./rules/grid { Point }
+import ./session
+import ./words/advice
+
+pub var boat: Boat? = none
+var aim: Point? = none
+
+// The pointer that's down on the chart. Any other is ignored until it's lifted.
+var pressed: Int? = none
+
+// Why the last press did nothing.
+var complaint: Text? = none
+
+live fleet = session.game.sea.fleet(session.game.to_move())
+
+// The move that's being weighed, which the rules may refuse.
+pub live proposal = find_proposal()
+
+fn find_proposal() -> Move? {
+  chosen = try @boat
+  to = try @aim
+  if to == @fleet.boats[chosen] { none } else { Move { boat: chosen, to } }
+}
+
+// The sea as it would be after that move, or as it is if there's no legal move in hand.
+pub live preview = if @proposal is some(move) and session.game.refusal(move) is none {
+  session.game.sea.after(session.game.to_move(), move)
+} else {
+  session.game.sea
+}
+
+pub fn guidance() -> Text {
+  if @proposal is some(move) { return advice.about(session.game, session.opponent, move) }
+  if @complaint is some(why) { return why }
+  if @boat is some(chosen) { return "Row boat {chosen + 1} to any marked point." }
+  "Your move, {session.opponent.short_name(session.game.to_move())}. Pick a boat, or drag one."
+}
+
+pub fn select(chosen: Boat) {
+  if not session.awaits_player { return }
+  (@boat, @aim, @complaint) = (chosen, none, none)
+}
+
+pub fn let_go() {
+  (@boat, @aim, @pressed, @complaint) = (none, none, none, none)
+}
+
+// Rows to where the player is aiming, or says why not.
+fn confirm() {
+  move = @proposal else return
+  if session.game.refusal(move) is not none {
+    @complaint = advice.about(session.game, session.opponent, move)
+    return
+  }
+
+  let_go()
+  session.row(move)
+}
+
+pub fn press(pointer: Int, point: Point?) {
+  if not session.awaits_player or @pressed is not none { return }
+  at = point else return let_go()
+  if @fleet.boats.find(at) is some(index) {
+    select(index)
+  } else if @boat is none {
+    @complaint = why_not_a_boat(at)
+    return
+  }
+
+  (@pressed, @aim) = (pointer, at)
+}
+
+fn why_not_a_boat(point: Point) -> Text {
+  if point == @fleet.buoy {
+    return "The buoy is your capital, and it’s anchored. Pick a boat."
+  }
+
+  color = if session.game.to_move() == :west { "red" } else { "blue" }
+  "First pick one of your three {color} boats."
+}
+
+pub fn hover(pointer: Int, point: Point?) {
+  if @boat is not none and (@pressed is none or @pressed == pointer) { @aim = point }
+}
+
+// A drag ends here, and so does a click on a destination.
+pub fn release(pointer: Int, point: Point?) {
+  if @pressed != pointer { return }
+  (@pressed, @aim) = (none, point)
+  confirm()
+}
+
+// The pointer has left, or the browser has taken it over. The boat stays chosen.
+pub fn abandon(pointer: Int) {
+  if @pressed is none or @pressed == pointer { (@pressed, @aim) = (none, none) }
+}

@@ -1,0 +1,59 @@
+// What a person does with the page, for its tests.
+import test_tabs { BrowserTab, TestColor, css, open_blank_tab, wait }
+
+pub fn chart() -> Text { css("#chart") }
+
+pub fn open_game() -> BrowserTab {
+  tab = open_blank_tab()
+  tab.resize(1280, 800)
+  tab.set_frame_rate(4)
+  tab.visit("/")
+  tab
+}
+
+// The pixel for a point such as "C4", worked out apart from the page's own layout.
+pub fn pixel(tab: BrowserTab, target: Str, name: Str) -> (F64, F64) {
+  scale = tab.bounding_box(target).width / 860.0
+  column = Int(name[0]) - 65
+  row = (name[1..].to_int() else panic("no such row")) - 1
+  (F64(70 + 60 * column) * scale, F64(70 + 60 * row) * scale)
+}
+
+pub fn point_to(tab: BrowserTab, name: Str) {
+  (x, y) = pixel(tab, chart(), name)
+  tab.point_at(chart(), x, y)
+}
+
+pub fn click_on(tab: BrowserTab, name: Str) {
+  point_to(tab, name)
+  tab.pointer_down()
+  tab.pointer_up()
+}
+
+// Drags a boat, and waits for it to arrive.
+pub fn row(tab: BrowserTab, from: Str, to: Str) {
+  point_to(tab, from)
+  tab.pointer_down()
+  point_to(tab, to)
+  tab.pointer_up()
+  wait(1s)
+}
+
+pub fn guidance(tab: BrowserTab) -> Text { tab.texts(css(".guidance")).join("") }
+
+// The color beside a point, by so many of the chart's own pixels.
+pub fn color_near(tab: BrowserTab, name: Str, dx: F64, dy: F64, target: Str = "") -> TestColor {
+  wait(300ms)
+  canvas = if target.is_empty() { chart() } else { target }
+  (x, y) = pixel(tab, canvas, name)
+  scale = tab.bounding_box(canvas).width / 860.0
+  tab.color_at(canvas, x + dx * scale, y + dy * scale)
+}
+
+// Who seems to own the water in the middle of the square to the southeast of a point.
+pub fn tint(tab: BrowserTab, name: Str, target: Str = "") -> Text {
+  color = color_near(tab, name, 30.0, 30.0, target: target)
+  if color.b > color.g + 15 { return "east" }
+  if color.r > color.g + 28 { return "west" }
+  if color.g > color.b + 45 { "disputed" } else { "open" }
+}

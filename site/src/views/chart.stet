@@ -1,0 +1,43 @@
+// The canvas that the game is played on.
+import browser
+import ../helm
+import ../paint/ink
+import ../paint/layout { Spot }
+import ../paint/scene { Activity }
+import ../rules/grid { Point }
+import ../session
+
+fn activity() -> Activity {
+  if not session.awaits_player { return :idle }
+  if helm.boat is some(boat) { :aiming(boat, helm.proposal) } else { :choosing }
+}
+
+fn animate(canvas: HTMLCanvasElement) {
+  loop {
+    now = await Window.next_frame()
+    is_calm = Window.matches_media("(prefers-reduced-motion: reduce)")
+    pen = ink.fitted_pen(canvas) else return
+    scene.paint(pen, session.game, activity(), if is_calm { 0.0 } else { now / 1000.0 })
+  }
+}
+
+fn point_under(event: PointerEvent) -> Point? {
+  Spot {
+    x: event.x * layout.width / event.width,
+    y: event.y * layout.height / event.height,
+  }.point()
+}
+
+pub view Chart() {
+  <canvas
+    id="chart"
+    role="img"
+    aria-label="The chart"
+    on.mount={await animate(element)}
+    on.pointerdown={if event.button == 0 { helm.press(event.id, point_under(event)) }}
+    on.pointermove={helm.hover(event.id, point_under(event))}
+    on.pointerup={helm.release(event.id, point_under(event))}
+    on.pointercancel={helm.abandon(event.id)}
+    on.pointerleave={helm.abandon(event.id)}
+  ></canvas>
+}

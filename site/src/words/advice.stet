@@ -1,0 +1,40 @@
+// What the page tells a player about the move that they're weighing.
+import ../rules/fleet { Move }
+import ../rules/game { Game }
+import ../rules/moves
+import ../rules/rope
+import ./nations { Opponent }
+
+// A length of rope in leagues. It's rounded up, so one that doesn't fit never looks as if it did.
+pub fn leagues(length: Int) -> Text {
+  tenths = length.ceil_div(rope.league / 10)
+  "{tenths / 10}.{tenths % 10}"
+}
+
+pub fn about(game: Game, opponent: Opponent, move: Move) -> Text {
+  side = game.to_move()
+  after = game.sea.after(side, move)
+  place = move.to.name()
+  refusal = game.refusal(move) else {
+    ours = change(game.sea.haul(side), after.haul(side))
+    theirs = change(game.sea.haul(side.other()), after.haul(side.other()))
+    return "Row to {place}: your haul {ours}, and the {opponent.short_name(side.other())}’s {theirs}."
+  }
+
+  match refusal {
+    :too_far => "{place} is too far. A boat rows {moves.reach} leagues at most."
+    :occupied => "There’s already a vessel at {place}."
+    :rope_too_short => {
+      needed = leagues(after.fleet(side).rope_needed())
+      "{place} would take {needed} leagues of rope, and you have {game.rope()}."
+    }
+    :game_over => "The last round has been played."
+  }
+}
+
+fn change(before: Int, after: Int) -> Text {
+  if after == before { return "stays at {after}" }
+  "{if after > before { "rises" } else { "falls" }} from {before} to {after}"
+}
+
+expect leagues(17_000_000) == "17.0" and leagues(17_000_001) == "17.1"

@@ -1,0 +1,20 @@
+// What the nations are called.
+import ../rules/fleet { Side }
+import ../rules/rival { Rival }
+
+// Who plays the east. The Kingdom is a second person at the same screen.
+pub table Opponent | style: Str     | realm: Str | rival: Rival? {
+  duchy            | "Duchy"        | "Dinghy"   | :duchy
+  principality     | "Principality" | "Pedalo"   | :principality
+  empire           | "Empire"       | "Skiff"    | :empire
+  kingdom          | "Kingdom"      | "Coracle"  | none
+}
+
+// The name that goes after "the" in a sentence, such as "Duchy".
+pub fn Opponent.short_name(self, side: Side) -> Text {
+  if side == :west { "Republic" } else { @style }
+}
+
+pub fn Opponent.full_name(self, side: Side) -> Text {
+  if side == :west { "Republic of Rowboat" } else { "{@style} of {@realm}" }
+}
