@@ -1,6 +1,95 @@
 @import "stet/look";
 
-/* The build works out the page's colors from this one. `stet doc PAGE-PARTS.look` has the other settings, and the classes. */
-@palette { color: #2a5bd7 }
+@palette { color: #a8321f; gray: warm }
 
-#chart { display: block; width: min(100%, 860px); aspect-ratio: 860 / 740; touch-action: none }
+:root {
+  --font-sans: "Iowan Old Style", "Palatino Linotype", Palatino, Georgia, "Liberation Serif", serif;
+  --font-heading: var(--font-sans);
+  --font-size: 17px;
+  --radius: 4px;
+  --night: #10262e;
+  --paper: #f6ecd4;
+  --ink: #26221c;
+  --faded: #66583f;
+  --rule: #c9b78d;
+  --gold: #e9c46a;
+}
+
+html, body { background: var(--night) }
+.page { min-height: 100dvh; background: radial-gradient(circle at 35% 25rem, #1d4650, var(--night) 55rem) }
+h1, h2, h3, p { margin: 0 }
+canvas { display: block; width: 100%; aspect-ratio: 860 / 740 }
+
+.west { --nation: #b02f20 }
+.east { --nation: #263e96 }
+
+/* The chart is as large as the window's height allows, and the rest stands beside it. */
+.game {
+  --chart-width: max(30rem, (100dvh - 6rem) * 860 / 740);
+  display: grid;
+  grid-template:
+    "sea masthead" auto
+    "sea score" auto
+    "sea gazette" minmax(0, 1fr)
+    "sea controls" auto / minmax(0, var(--chart-width)) clamp(19rem, 29vw, 25rem);
+  gap: 0.75rem 1.5rem;
+  justify-content: center;
+  padding: 1.25rem;
+  color: var(--paper);
+}
+
+.masthead { grid-area: masthead; text-align: center }
+.masthead h1 { font-size: 2.4rem; line-height: 1; letter-spacing: 0.12em; text-transform: uppercase; color: var(--gold) }
+.masthead small { display: block; font-size: 0.85rem; line-height: 1.5; letter-spacing: 0.3em; color: var(--paper) }
+.masthead p { font-size: 0.95rem; font-style: italic; color: #b5ccc8 }
+
+.sea { grid-area: sea; align-self: start; background: var(--paper); border-radius: 6px; box-shadow: 0 12px 40px #0008 }
+#chart { border-radius: 6px; touch-action: none; cursor: pointer; user-select: none; -webkit-tap-highlight-color: transparent }
+
+.guidance {
+  display: grid;
+  place-items: center;
+  min-height: 3.5rem;
+  margin: 0 1.75rem;
+  border-top: 1px solid var(--rule);
+  font-size: 1.1rem;
+  line-height: 1.25;
+  text-align: center;
+  color: var(--ink);
+}
+
+.scoreboard { grid-area: score; display: grid; grid-template-columns: 1fr 1fr; gap: 0.6rem }
+.rounds { grid-column: 1 / -1; display: flex; align-items: center; justify-content: space-between; gap: 0.5rem }
+.rounds h2 { font-size: 1.05rem; white-space: nowrap }
+.knots { display: flex; gap: 4px }
+.knots span { width: 10px; height: 10px; border: 1px solid #b5ccc888; border-radius: 50% }
+.knots .now { border: 2px solid var(--gold) }
+.knots .done { border: 0; background: var(--gold) }
+
+.nation { display: grid; grid-template-rows: 1fr; padding: 0 0 0.65rem; overflow: hidden; border-radius: 6px; background: var(--paper); color: var(--ink) }
+.nation.up { outline: 3px solid var(--gold) }
+.nation > * { padding-inline: 0.65rem }
+.nation h3 { padding-block: 0.4rem; font-size: 0.9rem; line-height: 1.2; background: var(--nation); color: #fff }
+.nation .score { display: flex; align-items: center; gap: 0.4rem; font-size: 2.3rem; font-weight: bold; line-height: 1.25; color: var(--nation) }
+.nation .score svg { width: 1.6rem; height: 1.6rem }
+.nation .haul { font-size: 1rem }
+.nation .rope { font-size: 0.85rem; color: var(--faded) }
+.change { padding: 0 0.35em; border-radius: 1em; font-weight: bold; background: #1f6b45; color: #fff }
+.change.loss { background: var(--ink) }
+.gauge { margin: 0.2rem 0.65rem 0; padding: 0; border-radius: 3px; background: #dccda6 }
+.gauge div { height: 6px; border-radius: 3px; background: repeating-linear-gradient(115deg, var(--nation) 0 5px, #fff8 5px 7px); transition: width 0.15s }
+
+/* Its size is contained, so that a long gazette scrolls and doesn't stretch the page. */
+.gazette { grid-area: gazette; contain: size; min-height: 9rem; overflow-y: auto; padding: 0.75rem 1rem; border-radius: 6px; background: var(--paper); color: var(--ink) }
+.gazette h2 { margin-bottom: 0.6rem; padding-bottom: 0.3rem; border-bottom: 3px double var(--faded); font-size: 1rem; letter-spacing: 0.14em; text-align: center; text-transform: uppercase }
+.articles { display: grid; gap: 0.55rem; margin: 0; padding-left: 1.6rem; list-style: upper-roman; font-size: 1rem; line-height: 1.3 }
+.articles li { margin: 0 }
+
+@media (max-width: 820px) {
+  .game { grid-template: "masthead" "score" "sea" "controls" "gazette" / minmax(0, 1fr); gap: 0.6rem; padding: 0.6rem 0.4rem }
+  .masthead h1 { font-size: 1.7rem }
+  .masthead p { display: none }
+  .guidance { margin: 0 0.75rem; font-size: 1rem }
+  .nation .score { font-size: 1.8rem }
+  .gazette { contain: none }
+}

@@ -1,7 +1,7 @@
 // Sea 1 has grounds at C3, C5, D4, D8, E2, E5, E10, F4, F6, F8, G3 and G5, and opposite those.
 // The Republic's boats start at C4, A6 and C8, around its buoy at D6.
-import test_tabs { wait }
-import ./player { chart, click_on, guidance, open_game, pixel, point_to, row, tint }
+import test_tabs { css, wait }
+import ./player { chart, click_on, figures, guidance, open_game, pixel, point_to, row, tint }
 
 with test_tabs
 
@@ -13,7 +13,7 @@ test "each nation's waters are tinted in its own color" {
 test "a boat is moved by two clicks, after a preview of both hauls" {
   tab = open_game()
   click_on(tab, "C4")
-  expect guidance(tab) == "Row boat 1 to any marked point."
+  expect guidance(tab) == "Row boat 1 to any gold mark."
 
   // That would keep C5, and add D4 and E2.
   point_to(tab, "E2")
@@ -53,7 +53,7 @@ test "a drag that ends off the chart moves nothing" {
   tab.point_at(chart(), 150.0, 5.0)
   tab.pointer_up()
   wait(1s)
-  expect guidance(tab) == "Row boat 1 to any marked point."
+  expect guidance(tab) == "Row boat 1 to any gold mark."
 }
 
 test "a second finger can't finish a drag, and a canceled touch moves nothing" {
@@ -67,10 +67,40 @@ test "a second finger can't finish a drag, and a canceled touch moves nothing" {
   expect guidance(tab).starts_with("Row to G4:")
   tab.cancel_touch()
   wait(1s)
-  expect guidance(tab) == "Row boat 1 to any marked point."
+  expect guidance(tab) == "Row boat 1 to any gold mark."
 
   tab.finger_down(chart(), far.0, far.1)
   tab.finger_up()
   wait(1s)
   expect guidance(tab).starts_with("Your move, Kingdom.")
+}
+
+test "the scoreboard previews a move, and adds up the hauls as the shoals grow" {
+  tab = open_game()
+  expect figures(tab, ".rope") == ["Rope 10.2 of 16", "Rope 10.2 of 16"]
+  click_on(tab, "C4")
+  point_to(tab, "E2")
+  expect figures(tab, ".haul") == ["Next haul 3 +2", "Next haul 1"]
+
+  // The rope's stretches are 5.66, 4.12, 2.24 and 2.83 leagues.
+  expect figures(tab, ".rope") == ["Rope 14.9 of 16", "Rope 10.2 of 16"]
+  click_on(tab, "E2")
+  wait(1s)
+  expect figures(tab, ".score") == ["0 fish landed", "0 fish landed"]
+
+  row(tab, "M6", "L6")
+  expect tab.is_visible("Round 2 of 12")
+  expect figures(tab, ".score") == ["3 fish landed", "1 fish landed"]
+  expect figures(tab, ".haul") == ["Next haul 6", "Next haul 2"]
+  click_on(tab, "E2")
+  point_to(tab, "C4")
+  expect figures(tab, ".haul") == ["Next haul 2 −4", "Next haul 2"]
+}
+
+test "the game fits a phone" {
+  tab = open_game()
+  tab.resize(360, 740)
+  expect not tab.overflows_horizontally(css("html"))
+  row(tab, "C4", "E2")
+  expect figures(tab, ".haul") == ["Next haul 3", "Next haul 1"]
 }

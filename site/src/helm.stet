@@ -34,7 +34,7 @@ pub live preview = if @proposal is some(move) and session.game.refusal(move) is 
 pub fn guidance() -> Text {
   if @proposal is some(move) { return advice.about(session.game, session.opponent, move) }
   if @complaint is some(why) { return why }
-  if @boat is some(chosen) { return "Row boat {chosen + 1} to any marked point." }
+  if @boat is some(chosen) { return "Row boat {chosen + 1} to any gold mark." }
   "Your move, {session.opponent.short_name(session.game.to_move())}. Pick a boat, or drag one."
 }
 

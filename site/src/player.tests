@@ -57,3 +57,6 @@ pub fn tint(tab: BrowserTab, name: Str, target: Str = "") -> Text {
   if color.r > color.g + 28 { return "west" }
   if color.g > color.b + 45 { "disputed" } else { "open" }
 }
+
+// A line of both nations' cards, such as ".rope", with the west's first.
+pub fn figures(tab: BrowserTab, line: Str) -> List<Text> { tab.texts(css(".nation {line}")) }

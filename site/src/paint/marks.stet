@@ -13,11 +13,12 @@ pub fn paint_halo(pen: Pen, side: Side, point: Point, seconds: F64) {
   stroke(pen, color(side, opacity: 0.8), 2.0, dash: 5.0, gap: 7.0)
 }
 
-// A ground's own ring stands in for the dot, which it would hide.
-pub fn paint_destination(pen: Pen, side: Side, point: Point, is_ground: Bool) {
-  trace_circle(pen, spot_of(point), if is_ground { 25.0 } else { 7.0 })
-  fill(pen, "#ffd75e")
-  stroke(pen, color(side, opacity: 0.8), 1.5)
+// A ground would hide a dot, so it gets a ring.
+pub fn paint_destination(pen: Pen, point: Point, is_ground: Bool) {
+  trace_circle(pen, spot_of(point), if is_ground { 24.0 } else { 6.5 })
+  if is_ground { return stroke(pen, "#f5bd30", 4.0) }
+  fill(pen, "#f5bd30")
+  stroke(pen, "#8a5a22", 1.0)
 }
 
 pub fn paint_course(pen: Pen, side: Side, from: Point, to: Point) {

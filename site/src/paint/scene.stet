@@ -49,7 +49,7 @@ fn paint_destinations(pen: Pen, game: Game, boat: Boat) {
   for move in legal_moves(game.sea, game.to_move(), game.rope()) {
     if move.boat != boat { continue }
     is_ground = game.sea.grounds.any(ground => ground.at == move.to)
-    marks.paint_destination(pen, game.to_move(), move.to, is_ground)
+    marks.paint_destination(pen, move.to, is_ground)
   }
 }
 
