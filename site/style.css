@@ -85,6 +85,10 @@ canvas { display: block; width: 100%; aspect-ratio: 860 / 740 }
 .articles { display: grid; gap: 0.55rem; margin: 0; padding-left: 1.6rem; list-style: upper-roman; font-size: 1rem; line-height: 1.3 }
 .articles li { margin: 0 }
 
+.controls { grid-area: controls; display: flex; flex-wrap: wrap; gap: 0.5rem }
+.controls button { flex: auto; padding-inline: 0.6rem; border: 1px solid #b5ccc866; background: #ffffff10; color: var(--paper) }
+.controls button:hover:enabled { background: #ffffff26 }
+
 @media (max-width: 820px) {
   .game { grid-template: "masthead" "score" "sea" "controls" "gazette" / minmax(0, 1fr); gap: 0.6rem; padding: 0.6rem 0.4rem }
   .masthead h1 { font-size: 1.7rem }

@@ -1,5 +1,6 @@
 import ./helm
 import ./views/chart { Chart }
+import ./views/controls { Controls }
 import ./views/rules
 import ./views/scoreboard { Scoreboard }
 
@@ -22,5 +23,6 @@ view Playing() {
       <h2>"The Constitution"</h2>
       <rules.Summary/>
     </section>
+    <Controls/>
   </main>
 }

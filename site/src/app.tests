@@ -104,3 +104,31 @@ test "the game fits a phone" {
   row(tab, "C4", "E2")
   expect figures(tab, ".haul") == ["Next haul 3", "Next haul 1"]
 }
+
+test "a game outlasts a reload, and a move can be taken back" {
+  tab = open_game()
+  expect tab.is_disabled("Take back")
+  row(tab, "C4", "E2")
+  tab.reload()
+  expect figures(tab, ".haul") == ["Next haul 3", "Next haul 1"]
+  click_on(tab, "K4")
+  tab.click("Take back")
+  expect figures(tab, ".haul") == ["Next haul 1", "Next haul 1"]
+  expect guidance(tab) == "Your move, Republic. Pick a boat, or drag one."
+}
+
+test "the game goes on when nothing can be saved" {
+  tab = open_game()
+  tab.set_storage_full(true)
+  row(tab, "C4", "E2")
+  row(tab, "M6", "L6")
+  expect tab.is_visible("Round 2 of 12")
+}
+
+test "a saved game that can't be read gives a fresh one" {
+  tab = open_game()
+  tab.store(:local, "voyage", `{"sea": 0, "opponent": "kingdom"}`)
+  tab.reload()
+  row(tab, "C4", "E2")
+  expect figures(tab, ".haul")[0] == "Next haul 3"
+}

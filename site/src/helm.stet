@@ -47,6 +47,13 @@ pub fn let_go() {
   (@boat, @aim, @pressed, @complaint) = (none, none, none, none)
 }
 
+// A boat that was chosen in one position means nothing in the next.
+task forget_choice {
+  restart on session.voyage
+
+  let_go()
+}
+
 // Rows to where the player is aiming, or says why not.
 fn confirm() {
   move = @proposal else return

@@ -1,12 +1,15 @@
-// The game that's being played. Only its moves are kept, and the rules work out the rest.
+// The game that's being played. It's saved after every move, and is the same in every tab.
+import storage
 import ./rules/fleet { Move }
-import ./rules/game { Game }
-import ./words/nations { Opponent }
+import ./voyage { Voyage }
 
-var moves: List<Move> = []
+live saved = storage.slot("voyage", Voyage { sea: 1, opponent: :kingdom })
 
-pub live opponent = Opponent.kingdom
-pub live game = Game.replay(1, @moves)
+pub live voyage = @saved.value
+pub live opponent = @voyage.opponent
+pub live game = @voyage.game()
 pub live awaits_player = not @game.is_over()
 
-pub fn row(move: Move) { @moves.push(move) }
+pub fn row(move: Move) { @saved.set(@voyage.with_move(move)) }
+
+pub fn take_back() { @saved.set(@voyage.taken_back()) }

@@ -1,4 +1,5 @@
 // A nation: three rowboats, a buoy, and the rope around them.
+import json { Json }
 import ./grid { Point }
 import ./rope
 
@@ -12,6 +13,8 @@ pub type Boat = Int where 0 <= it < 3
 
 // A move names a boat, so the buoy can never be moved.
 pub data Move { boat: Boat, to: Point }
+
+pub Move is Json
 
 pub data Fleet { buoy: Point, boats: [Point; 3] }
 

@@ -1,5 +1,6 @@
 // The points of the chart. Everything here is in whole numbers, so a ground that is exactly on a
 // border is never pushed to one side of it by rounding.
+import json { Json }
 
 pub const columns = 13
 pub const rows = 11
@@ -9,6 +10,8 @@ pub type Row = Int where 0 <= it < rows
 
 // Columns count from the west and rows from the north, a league apart.
 pub data Point { x: Column, y: Row }
+
+pub Point is Json
 
 // This is none for a place that's off the chart.
 pub fn point_at(x: Int, y: Int) -> Point? { Point { x: try Column.of(x), y: try Row.of(y) } }

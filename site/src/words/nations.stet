@@ -1,4 +1,5 @@
 // What the nations are called.
+import json { Json }
 import ../rules/fleet { Side }
 import ../rules/rival { Rival }
 
@@ -9,6 +10,8 @@ pub table Opponent | style: Str     | realm: Str | rival: Rival? {
   empire           | "Empire"       | "Skiff"    | :empire
   kingdom          | "Kingdom"      | "Coracle"  | none
 }
+
+pub Opponent is Json
 
 // The name that goes after "the" in a sentence, such as "Duchy".
 pub fn Opponent.short_name(self, side: Side) -> Text {

@@ -1,0 +1,25 @@
+// All that's saved of a game. The rules work out the rest by playing its moves again.
+import json { Json }
+import ./rules/fleet { Move }
+import ./rules/game { Game }
+import ./rules/survey { SeaNumber }
+import ./words/nations { Opponent }
+
+pub data Voyage { sea: SeaNumber, opponent: Opponent, moves: List<Move> = [] }
+
+pub Voyage is Json
+
+pub fn Voyage.game(self) -> Game { Game.replay(@sea, @moves) }
+
+// Saved moves may have been edited by hand. Any that the rules refused are dropped here, or they
+// would block every move after them.
+pub fn Voyage.with_move(self, move: Move) -> Voyage {
+  Voyage { ..self, moves: @game().turns.map(turn => turn.move) + [move] }
+}
+
+// Goes back to just before the last move that a person made, which takes back a rival's reply too.
+pub fn Voyage.taken_back(self) -> Voyage {
+  turns = @game().turns
+  last = turns.find_last_where(turn => turn.side == :west or @opponent.rival is none) else 0
+  Voyage { ..self, moves: turns[..last].map(turn => turn.move) }
+}
