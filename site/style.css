@@ -89,6 +89,13 @@ canvas { display: block; width: 100%; aspect-ratio: 860 / 740 }
 .controls button { flex: auto; padding-inline: 0.6rem; border: 1px solid #b5ccc866; background: #ffffff10; color: var(--paper) }
 .controls button:hover:enabled { background: #ffffff26 }
 
+dialog { border: 6px double var(--faded); background: var(--paper); color: var(--ink) }
+dialog h2 { font-size: 1.5rem; text-align: center }
+dialog small { display: block; font-size: 0.9rem; font-weight: normal; color: var(--faded) }
+.opponents { display: grid; gap: 0.35rem }
+.opponents label { padding: 0.45rem 0.7rem; border: 1px solid var(--rule); border-radius: 4px; cursor: pointer }
+.opponents label:has(:checked) { border-color: var(--primary); background: #fffaf0 }
+
 @media (max-width: 820px) {
   .game { grid-template: "masthead" "score" "sea" "controls" "gazette" / minmax(0, 1fr); gap: 0.6rem; padding: 0.6rem 0.4rem }
   .masthead h1 { font-size: 1.7rem }

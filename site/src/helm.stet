@@ -32,10 +32,13 @@ pub live preview = if @proposal is some(move) and session.game.refusal(move) is 
 }
 
 pub fn guidance() -> Text {
+  mover = session.opponent.short_name(session.game.to_move())
+  if session.game.is_over() { return "The last nets are in. Send for the cartographer!" }
+  if session.awaits_rival { return "The {mover} is searching for a wedge…" }
   if @proposal is some(move) { return advice.about(session.game, session.opponent, move) }
   if @complaint is some(why) { return why }
   if @boat is some(chosen) { return "Row boat {chosen + 1} to any gold mark." }
-  "Your move, {session.opponent.short_name(session.game.to_move())}. Pick a boat, or drag one."
+  "Your move, {mover}. Pick a boat, or drag one."
 }
 
 pub fn select(chosen: Boat) {
@@ -63,7 +66,7 @@ fn confirm() {
   }
 
   let_go()
-  session.row(move)
+  session.play(move)
 }
 
 pub fn press(pointer: Int, point: Point?) {

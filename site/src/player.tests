@@ -3,11 +3,25 @@ import test_tabs { BrowserTab, TestColor, css, open_blank_tab, wait }
 
 pub fn chart() -> Text { css("#chart") }
 
-pub fn open_game() -> BrowserTab {
+pub fn open_first_visit() -> BrowserTab {
   tab = open_blank_tab()
   tab.resize(1280, 800)
   tab.set_frame_rate(4)
   tab.visit("/")
+  tab
+}
+
+pub fn start_game(tab: BrowserTab, opponent: Str, sea: Str) {
+  tab.click("New game")
+  tab.click(css("label b", text: opponent))
+  tab.type(css("#sea"), sea)
+  tab.click("Launch")
+}
+
+// A game between two people, on sea 1.
+pub fn open_game() -> BrowserTab {
+  tab = open_first_visit()
+  tab.store(:local, "voyage", `{"sea": 1, "opponent": "kingdom"}`)
   tab
 }
 

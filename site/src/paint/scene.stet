@@ -12,7 +12,7 @@ import ./vessels
 import ./waters { border_of }
 
 // What the nation whose turn it is has in hand.
-pub type Activity = idle | choosing | aiming(boat: Boat, proposal: Move?)
+pub type Activity = idle | choosing | aiming(boat: Boat, proposal: Move?) | pondering(Move)
 
 pub fn paint(pen: Pen, game: Game, activity: Activity, seconds: F64) {
   backdrop.paint(pen, :living)
@@ -25,6 +25,10 @@ pub fn paint(pen: Pen, game: Game, activity: Activity, seconds: F64) {
       paint_afloat(pen, sea, seconds)
     }
     :aiming(boat, proposal) => paint_aiming(pen, game, boat, proposal, seconds)
+    :pondering(move) => {
+      paint_still(pen, sea, seconds)
+      marks.paint_sketch(pen, sea.fleet(side), move, ink.color(side))
+    }
   }
 }
 

@@ -8,6 +8,7 @@ import ../rules/grid { Point }
 import ../session
 
 fn activity() -> Activity {
+  if session.awaits_rival and session.pondered is some(move) { return :pondering(move) }
   if not session.awaits_player { return :idle }
   if helm.boat is some(boat) { :aiming(boat, helm.proposal) } else { :choosing }
 }

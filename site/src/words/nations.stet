@@ -21,3 +21,12 @@ pub fn Opponent.short_name(self, side: Side) -> Text {
 pub fn Opponent.full_name(self, side: Side) -> Text {
   if side == :west { "Republic of Rowboat" } else { "{@style} of {@realm}" }
 }
+
+pub fn Opponent.reputation(self) -> Str {
+  match self {
+    :duchy => "Gentle. Dislikes rowing, and thinks no further than supper."
+    :principality => "Shrewd. Minds its shoals, and keeps a wedge for yours."
+    :empire => "Ruthless. Plans two moves at a time."
+    :kingdom => "A friend, who takes the blue boats on this screen."
+  }
+}

@@ -1,0 +1,52 @@
+import test_tabs { css, wait }
+import ./player { click_on, figures, guidance, open_first_visit, row, start_game }
+
+with test_tabs
+
+test "the rival replies by itself, and its boats can't be moved meanwhile" {
+  tab = open_first_visit()
+  row(tab, "C4", "E2")
+  click_on(tab, "K4")
+  click_on(tab, "I2")
+  expect guidance(tab) == "The Principality is searching for a wedge…"
+  wait(3s)
+  expect tab.is_visible("Round 2 of 12")
+  expect guidance(tab) == "Your move, Republic. Pick a boat, or drag one."
+  expect figures(tab, ".score")[0] == "3 fish landed"
+}
+
+test "a reload while the rival thinks doesn't stall the game" {
+  tab = open_first_visit()
+  row(tab, "C4", "E2")
+  tab.reload()
+  wait(3s)
+  expect tab.is_visible("Round 2 of 12")
+}
+
+test "taking back a move, or starting again, cancels the rival's reply" {
+  tab = open_first_visit()
+  row(tab, "C4", "E2")
+  if each(true, false) { tab.click("Take back") } else { start_game(tab, "Empire of Skiff", "1") }
+  wait(3s)
+  expect tab.is_visible("Round 1 of 12") and tab.is_disabled("Take back")
+  expect figures(tab, ".rope") == ["Rope 10.2 of 16", "Rope 10.2 of 16"]
+}
+
+test "a new game needs a real sea, and canceling it keeps the old game" {
+  tab = open_first_visit()
+  row(tab, "C4", "E2")
+  tab.click("New game")
+  expect tab.is_visible("This abandons the game that you’re playing.")
+  for number in ["", "0", "10000", "north"] {
+    tab.type(css("#sea"), number)
+    expect tab.is_disabled("Launch")
+  }
+
+  tab.click("Cancel")
+  expect tab.is_enabled("Take back")
+  start_game(tab, "Duchy of Dinghy", "42")
+  expect figures(tab, "h3") == ["Republic of Rowboat", "Duchy of Dinghy"]
+  tab.click("New game")
+  expect tab.has_text(css("dialog"), "You’re on sea 42 now.")
+  expect not tab.is_visible("This abandons the game that you’re playing.")
+}

@@ -1,0 +1,50 @@
+// The dialog in which a player chooses an opponent and a sea.
+import widgets/dialog
+import ../rules/survey { SeaNumber, last_sea }
+import ../session
+import ../words/nations { Opponent }
+
+pub view NewGame(on.close) {
+  var opponent = session.opponent
+  var sea: SeaNumber? = 1 + Random.below(last_sea)
+
+  fn start() {
+    session.start(@sea else return, @opponent)
+    on.close()
+  }
+
+  <dialog.Dialog aria-label="New game" on.close={on.close()}>
+    <form on.submit={start()}>
+      <h2>"Declare independence"</h2>
+      <fieldset class="opponents">
+        <legend>"From whom?"</legend>
+        for choice in Opponent.all {
+          <label>
+            <input
+              type="radio"
+              name="opponent"
+              value={choice.name}
+              checked={@opponent == choice}
+              on.change={@opponent = choice}
+            />
+            <span><b>{choice.full_name(:east)}</b><small>{choice.reputation()}</small></span>
+          </label>
+        }
+      </fieldset>
+      <label>
+        "Sea number"
+        <input id="sea" inputmode="numeric" value={edit @sea}/>
+        <small>
+          "A number always gives the same grounds. You’re on sea {session.voyage.sea} now."
+        </small>
+      </label>
+      if not session.game.turns.is_empty() and not session.game.is_over() {
+        <p class="warning">"This abandons the game that you’re playing."</p>
+      }
+      <footer>
+        <button type="button" on.click={on.close()}>"Cancel"</button>
+        <button class="primary" disabled={@sea is none}>"Launch"</button>
+      </footer>
+    </form>
+  </dialog.Dialog>
+}
