@@ -34,6 +34,7 @@ pub live preview = if @proposal is some(move) and session.game.refusal(move) is 
 pub fn guidance() -> Text {
   mover = session.opponent.short_name(session.game.to_move())
   if session.game.is_over() { return "The last nets are in. Send for the cartographer!" }
+  if session.under_way is some(move) { return "The {mover} rows to {move.to.name()}." }
   if session.awaits_rival { return "The {mover} is searching for a wedge…" }
   if @proposal is some(move) { return advice.about(session.game, session.opponent, move) }
   if @complaint is some(why) { return why }

@@ -2,26 +2,84 @@
 import storage
 import ./rules/fleet { Move }
 import ./rules/rival { Plan }
+import ./rules/sea { Sea }
 import ./rules/survey { SeaNumber }
 import ./voyage { Voyage }
 import ./words/nations { Opponent }
 
-live saved = storage.slot("voyage", Voyage { sea: 1, opponent: :principality })
+const rowing_time = 650ms
+const hauling_time = 1400ms
+
+live saved = storage.slot(
+  "voyage",
+  Voyage { sea: 1, opponent: :principality },
+  on.outside_change: stop_playing_out(),
+)
 
 pub live voyage = @saved.value
 pub live opponent = @voyage.opponent
-pub live game = @voyage.game()
-pub live awaits_rival = @opponent.rival is not none and @game.to_move() == :east
-pub live awaits_player = not @game.is_over() and not @awaits_rival
+
+// A move is saved at once, but the page shows the game without it until the boat has arrived.
+pub live under_way: Move? = if row_out.running { @voyage.moves.last() } else { none }
+pub live game = if @under_way is none { @voyage.game() } else { @voyage.before_last_move().game() }
+
+// The sea that the nets are coming out of.
+pub live being_hauled: Sea? = if haul_in.running { @game.rounds.last() } else { none }
+
+live is_at_rest = @under_way is none and not @game.is_over()
+live is_rivals_turn = @opponent.rival is not none and @game.to_move() == :east
+pub live awaits_rival = @is_at_rest and @is_rivals_turn
+pub live awaits_player = @is_at_rest and not @is_rivals_turn
 
 // A move that the rival is thinking about.
 pub var pondered: Move? = none
 
-pub fn play(move: Move) { @saved.set(@voyage.with_move(move)) }
+var rowing_since = Clock.monotonic()
+var hauling_since = Clock.monotonic()
 
-pub fn take_back() { @saved.set(@voyage.taken_back()) }
+pub fn fraction_rowed() -> F64 { fraction_of(rowing_time, @rowing_since) }
 
-pub fn start(sea: SeaNumber, against: Opponent) { @saved.set(Voyage { sea, opponent: against }) }
+pub fn fraction_hauled() -> F64 { fraction_of(hauling_time, @hauling_since) }
+
+fn fraction_of(whole: Duration, since: MonotonicTime) -> F64 {
+  min(F64((Clock.monotonic() - since).ms()) / F64(whole.ms()), 1.0)
+}
+
+pub fn play(move: Move) {
+  ends_round = @game.to_move() == :east
+  @saved.set(@voyage.with_move(move))
+  row_out(ends_round)
+}
+
+action row_out(ends_round: Bool) {
+  restart if running
+
+  @rowing_since = Clock.monotonic()
+  await sleep(rowing_time)
+  if ends_round { haul_in() }
+}
+
+action haul_in() {
+  restart if running
+
+  @hauling_since = Clock.monotonic()
+  await sleep(hauling_time)
+}
+
+fn stop_playing_out() {
+  row_out.stop()
+  haul_in.stop()
+}
+
+pub fn take_back() {
+  stop_playing_out()
+  @saved.set(@voyage.taken_back())
+}
+
+pub fn start(sea: SeaNumber, against: Opponent) {
+  stop_playing_out()
+  @saved.set(Voyage { sea, opponent: against })
+}
 
 task play_rival {
   run while @awaits_rival
@@ -30,8 +88,8 @@ task play_rival {
   @pondered = none
   rival = @opponent.rival else return
 
-  // The pause lets the player's move be drawn before the search holds up the page.
-  await sleep(200ms)
+  // A hidden tab gets no frames, so it leaves the reply to the tab that's being played in.
+  _ = await Window.next_frame()
   shortlist = best_for_each_boat(rival.plans(@game))
   for move in reverse shortlist {
     @pondered = move

@@ -1,5 +1,5 @@
-import test_tabs { css, wait }
-import ./player { click_on, figures, guidance, open_first_visit, row, start_game }
+import test_tabs { css, open_tab, wait }
+import ./player { click_on, figures, guidance, open_first_visit, open_game, row, start_game }
 
 with test_tabs
 
@@ -49,4 +49,32 @@ test "a new game needs a real sea, and canceling it keeps the old game" {
   tab.click("New game")
   expect tab.has_text(css("dialog"), "You’re on sea 42 now.")
   expect not tab.is_visible("This abandons the game that you’re playing.")
+}
+
+test "nothing can be moved while a boat is under way, and taking back stops just that boat" {
+  tab = open_game()
+  row(tab, "C4", "E2")
+  click_on(tab, "M6")
+  click_on(tab, "L6")
+  click_on(tab, "K4")
+  click_on(tab, "I2")
+  expect guidance(tab) == "The Kingdom rows to L6."
+  tab.click("Take back")
+  wait(1s)
+  expect guidance(tab) == "Your move, Kingdom. Pick a boat, or drag one."
+  expect figures(tab, ".haul") == ["Next haul 3", "Next haul 1"]
+}
+
+test "with the game open in two tabs, the rival replies once" {
+  tab = open_first_visit()
+  other = open_tab("/")
+  other.set_frame_rate(4)
+  row(tab, "C4", "E2")
+  wait(4s)
+  for each_tab in [tab, other] {
+    expect each_tab.is_visible("Round 2 of 12")
+    expect guidance(each_tab) == "Your move, Republic. Pick a boat, or drag one."
+  }
+
+  expect figures(tab, ".score") == figures(other, ".score")
 }

@@ -17,6 +17,10 @@ pub fn Voyage.with_move(self, move: Move) -> Voyage {
   Voyage { ..self, moves: @game().turns.map(turn => turn.move) + [move] }
 }
 
+pub fn Voyage.before_last_move(self) -> Voyage {
+  Voyage { ..self, moves: @moves[..max(@moves.size - 1, 0)] }
+}
+
 // Goes back to just before the last move that a person made, which takes back a rival's reply too.
 pub fn Voyage.taken_back(self) -> Voyage {
   turns = @game().turns

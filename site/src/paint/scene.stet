@@ -1,6 +1,8 @@
 // Puts together the chart that's played on.
+import math { tau }
 import ../rules/fleet { Boat, Move, Side }
 import ../rules/game { Game }
+import ../rules/grid { Point }
 import ../rules/moves { legal_moves }
 import ../rules/sea { Sea }
 import ./backdrop
@@ -8,11 +10,17 @@ import ./fish
 import ./ink { Pen }
 import ./layout { spot_of }
 import ./marks
+import ./motion
 import ./vessels
 import ./waters { border_of }
 
 // What the nation whose turn it is has in hand.
-pub type Activity = idle | choosing | aiming(boat: Boat, proposal: Move?) | pondering(Move)
+pub type Activity =
+  | idle
+  | choosing
+  | aiming(boat: Boat, proposal: Move?)
+  | pondering(Move)
+  | rowing(move: Move, fraction: F64)
 
 pub fn paint(pen: Pen, game: Game, activity: Activity, seconds: F64) {
   backdrop.paint(pen, :living)
@@ -25,6 +33,7 @@ pub fn paint(pen: Pen, game: Game, activity: Activity, seconds: F64) {
       paint_afloat(pen, sea, seconds)
     }
     :aiming(boat, proposal) => paint_aiming(pen, game, boat, proposal, seconds)
+    :rowing(move, fraction) => paint_rowing(pen, game, move, fraction, seconds)
     :pondering(move) => {
       paint_still(pen, sea, seconds)
       marks.paint_sketch(pen, sea.fleet(side), move, ink.color(side))
@@ -64,13 +73,27 @@ fn paint_still(pen: Pen, sea: Sea, seconds: F64) {
 
 fn paint_waters(pen: Pen, sea: Sea) { waters.paint(pen, border_of(sea.west), border_of(sea.east)) }
 
-fn paint_afloat(pen: Pen, sea: Sea, seconds: F64) {
+fn paint_rowing(pen: Pen, game: Game, move: Move, fraction: F64, seconds: F64) {
+  (side, sea) = (game.to_move(), game.sea)
+  from = sea.fleet(side).boats[move.boat]
+  now_at = spot_of(from).toward(spot_of(move.to), motion.ease(fraction))
+  ours =
+    motion.taut(sea.fleet(side).vessels().map(at => if at == from { now_at } else { spot_of(at) }))
+  theirs = border_of(sea.fleet(side.other()))
+  if side == :west { waters.paint(pen, ours, theirs) } else { waters.paint(pen, theirs, ours) }
+
+  marks.paint_course(pen, side, from, move.to)
+  paint_afloat(pen, sea, seconds, except: from)
+  vessels.paint_boat(pen, side, move.boat, now_at, seconds, stroke_phase: 3.0 * tau * fraction)
+}
+
+fn paint_afloat(pen: Pen, sea: Sea, seconds: F64, except: Point? = none) {
   fish.paint_grounds(pen, sea, seconds)
   for side in Side.all {
     fleet = sea.fleet(side)
     vessels.paint_buoy(pen, side, spot_of(fleet.buoy), seconds)
-    for boat in 0..3 {
-      vessels.paint_boat(pen, side, boat, spot_of(fleet.boats[boat]), seconds)
+    for boat, at in fleet.boats {
+      if at != except { vessels.paint_boat(pen, side, boat, spot_of(at), seconds) }
     }
   }
 

@@ -3,11 +3,13 @@ import browser
 import ../helm
 import ../paint/ink
 import ../paint/layout { Spot }
+import ../paint/motion
 import ../paint/scene { Activity }
 import ../rules/grid { Point }
 import ../session
 
 fn activity() -> Activity {
+  if session.under_way is some(move) { return :rowing(move, session.fraction_rowed()) }
   if session.awaits_rival and session.pondered is some(move) { return :pondering(move) }
   if not session.awaits_player { return :idle }
   if helm.boat is some(boat) { :aiming(boat, helm.proposal) } else { :choosing }
@@ -19,6 +21,7 @@ fn animate(canvas: HTMLCanvasElement) {
     is_calm = Window.matches_media("(prefers-reduced-motion: reduce)")
     pen = ink.fitted_pen(canvas) else return
     scene.paint(pen, session.game, activity(), if is_calm { 0.0 } else { now / 1000.0 })
+    if session.being_hauled is some(sea) { motion.paint_haul(pen, sea, session.fraction_hauled()) }
   }
 }
 
