@@ -92,6 +92,11 @@ canvas { display: block; width: 100%; aspect-ratio: 860 / 740 }
 dialog { border: 6px double var(--faded); background: var(--paper); color: var(--ink) }
 dialog h2 { font-size: 1.5rem; text-align: center }
 dialog small { display: block; font-size: 0.9rem; font-weight: normal; color: var(--faded) }
+dialog.help { width: min(40rem, 100vw - 1rem); max-width: none }
+.help h2 { outline: 0 }
+.help h3 { font-size: 1.1rem }
+.help > * + * { margin-top: 0.7rem }
+.help ul { margin-bottom: 0; line-height: 1.3 }
 .opponents { display: grid; gap: 0.35rem }
 .opponents label { padding: 0.45rem 0.7rem; border: 1px solid var(--rule); border-radius: 4px; cursor: pointer }
 .opponents label:has(:checked) { border-color: var(--primary); background: #fffaf0 }

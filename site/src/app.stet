@@ -1,11 +1,23 @@
+import widgets/shortcuts
+import ./commands
 import ./helm
 import ./views/chart { Chart }
 import ./views/controls { Controls }
+import ./views/new_game { NewGame }
 import ./views/rules
 import ./views/scoreboard { Scoreboard }
 
 view Page() {
-  <div class="page light"><Playing/></div>
+  var listener = shortcuts.Listener()
+
+  <div
+    class="page light"
+    on.keydown={if @listener.press(event, commands.all) is some(order) { commands.run(order) }}
+  >
+    <Playing/>
+    if commands.open_dialog == :new_game { <NewGame on.close={commands.close_dialog()}/> }
+    if commands.open_dialog == :help { <rules.Help on.close={commands.close_dialog()}/> }
+  </div>
 }
 
 view Playing() {

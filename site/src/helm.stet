@@ -1,6 +1,6 @@
 // The move that a player is putting together: which boat, and where to.
 import ./rules/fleet { Boat, Move }
-import ./rules/grid { Point }
+import ./rules/grid { Point, point_at }
 import ./session
 import ./words/advice
 
@@ -44,7 +44,8 @@ pub fn guidance() -> Text {
 
 pub fn select(chosen: Boat) {
   if not session.awaits_player { return }
-  (@boat, @aim, @complaint) = (chosen, none, none)
+  let_go()
+  @boat = chosen
 }
 
 pub fn let_go() {
@@ -59,7 +60,7 @@ task forget_choice {
 }
 
 // Rows to where the player is aiming, or says why not.
-fn confirm() {
+pub fn confirm() {
   move = @proposal else return
   if session.game.refusal(move) is not none {
     @complaint = advice.about(session.game, session.opponent, move)
@@ -68,6 +69,13 @@ fn confirm() {
 
   let_go()
   session.play(move)
+}
+
+// Moves the aim by a step, and picks the first boat if none has been picked.
+pub fn nudge(east: Int, south: Int) {
+  if @boat is none { select(0) }
+  from = @aim else @fleet.boats[@boat else return]
+  (@aim, @complaint) = (point_at(from.x + east, from.y + south) else from, none)
 }
 
 pub fn press(pointer: Int, point: Point?) {

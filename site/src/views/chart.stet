@@ -7,6 +7,7 @@ import ../paint/motion
 import ../paint/scene { Activity }
 import ../rules/grid { Point }
 import ../session
+import ../words/advice
 
 fn activity() -> Activity {
   if session.under_way is some(move) { return :rowing(move, session.fraction_rowed()) }
@@ -32,11 +33,29 @@ fn point_under(event: PointerEvent) -> Point? {
   }.point()
 }
 
+fn steer(event: KeyEvent) {
+  if event.alt or event.ctrl or event.meta { return }
+  match event.key {
+    "ArrowLeft" => helm.nudge(-1, 0)
+    "ArrowRight" => helm.nudge(1, 0)
+    "ArrowUp" => helm.nudge(0, -1)
+    "ArrowDown" => helm.nudge(0, 1)
+    "Enter" | " " => helm.confirm()
+    "Escape" => helm.let_go()
+    else => return
+  }
+
+  event.prevent_default()
+}
+
 pub view Chart() {
   <canvas
     id="chart"
-    role="img"
-    aria-label="The chart"
+    role="application"
+    tabindex="0"
+    aria-label="The chart. Press 1, 2 or 3 to pick a boat, the arrows to aim, and Enter to row."
+    aria-describedby="positions"
+    on.keydown={steer(event)}
     on.mount={await animate(element)}
     on.pointerdown={if event.button == 0 { helm.press(event.id, point_under(event)) }}
     on.pointermove={helm.hover(event.id, point_under(event))}
@@ -44,4 +63,5 @@ pub view Chart() {
     on.pointercancel={helm.abandon(event.id)}
     on.pointerleave={helm.abandon(event.id)}
   ></canvas>
+  <p id="positions" class="sr-only">{advice.positions(session.game.sea, session.opponent)}</p>
 }

@@ -1,4 +1,8 @@
 // How to play.
+import widgets/dialog
+import widgets/shortcuts
+import ../commands
+import ../rules/game { rope_in_round, round_count }
 import ../rules/moves { reach }
 import ../rules/sea { largest_shoal }
 
@@ -17,4 +21,30 @@ pub view Summary() {
       "Even the thinnest wedge spoils a ground, and scares its shoal back to one fish."
     </li>
   </ol>
+}
+
+pub view Help(on.close) {
+  <dialog.Dialog class="help" aria-label="Rules" on.close={on.close()}>
+    <h2 tabindex="-1" autofocus>"The Constitution"</h2>
+    <Summary/>
+    <h3>"Amendments"</h3>
+    <ul>
+      <li>
+        "Whoever has landed more fish after {round_count} rounds wins, and dictates the atlas."
+      </li>
+      <li>
+        "Your rope is {rope_in_round(1)} leagues long, and gains one every round. "
+        "If it won’t stretch to a move, row another boat inward first."
+      </li>
+      <li>
+        "A ground is claimed if its center is inside the rope or exactly on it, for either nation."
+      </li>
+      <li>"A shoal that nobody claims goes back to one fish too."</li>
+      <li>"The buoy never moves, no two vessels share a point, and you can’t pass."</li>
+    </ul>
+    <h3>"Keys"</h3>
+    <p>"Once a boat is picked, the arrow keys aim it, Enter rows and Escape lets it go."</p>
+    <shortcuts.Sheet commands={commands.all}/>
+    <footer><button class="primary" on.click={on.close()}>"Ratify"</button></footer>
+  </dialog.Dialog>
 }

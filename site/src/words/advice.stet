@@ -1,8 +1,9 @@
 // What the page tells a player about the move that they're weighing.
-import ../rules/fleet { Move }
+import ../rules/fleet { Move, Side }
 import ../rules/game { Game }
 import ../rules/moves
 import ../rules/rope
+import ../rules/sea { Sea }
 import ./nations { Opponent }
 
 // A length of rope in leagues. It's rounded up, so one that doesn't fit never looks as if it did.
@@ -35,6 +36,18 @@ pub fn about(game: Game, opponent: Opponent, move: Move) -> Text {
 fn change(before: Int, after: Int) -> Text {
   if after == before { return "stays at {after}" }
   "{if after > before { "rises" } else { "falls" }} from {before} to {after}"
+}
+
+// The whole chart in words, for someone who can't see it.
+pub fn positions(sea: Sea, opponent: Opponent) -> Text {
+  fleets = Side.all.map(side => {
+    fleet = sea.fleet(side)
+    boats = fleet.boats.map(boat => boat.name()).join(", ")
+    "The {opponent.short_name(side)} has boats at {boats}, and its buoy at {fleet.buoy.name()}."
+  })
+
+  grounds = sea.grounds.sorted_by(ground => (ground.at.x, ground.at.y))
+  "{fleets.join(" ")} Fish: {grounds.map(ground => "{ground.shoal} at {ground.at.name()}").join(", ")}."
 }
 
 expect leagues(17_000_000) == "17.0" and leagues(17_000_001) == "17.1"

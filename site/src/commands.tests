@@ -1,0 +1,46 @@
+import test_tabs { css, wait }
+import ./player { click_on, figures, guidance, open_game }
+
+with test_tabs
+
+test "a move can be made and taken back with the keys alone" {
+  tab = open_game()
+  for key in ["1", "right", "right", "up", "up"] { tab.press(key) }
+  expect guidance(tab).starts_with("Row to E2: your haul rises from 1 to 3")
+  tab.press("enter")
+  tab.press("enter")
+  wait(1s)
+  expect tab.has_text(
+    css("#positions"),
+    "The Republic has boats at E2, A6, C8, and its buoy at D6.",
+  )
+  expect tab.has_text(css("#positions"), "The Kingdom has boats at K8, M6, K4, and its buoy at J6.")
+  tab.press("u")
+  expect figures(tab, ".haul") == ["Next haul 1", "Next haul 1"]
+}
+
+test "the aim stops at the edge of the chart, and Escape lets the boat go" {
+  tab = open_game()
+  for key in ["2", "left", "left", "up"] { tab.press(key) }
+  expect guidance(tab).starts_with("Row to A5:")
+  tab.press("escape")
+  tab.press("enter")
+  expect guidance(tab) == "Your move, Republic. Pick a boat, or drag one."
+}
+
+test "the arrows aim a boat that was picked with the pointer" {
+  tab = open_game()
+  click_on(tab, "C8")
+  tab.press("down")
+  expect guidance(tab).starts_with("Row to C9:")
+}
+
+test "the rules open and close, and keys don't reach the game behind them" {
+  tab = open_game()
+  tab.press("?")
+  expect tab.has_text(css("dialog"), "Your rope is 16 leagues long")
+  tab.press("1")
+  tab.click("Ratify")
+  expect tab.count(css("dialog")) == 0
+  expect guidance(tab) == "Your move, Republic. Pick a boat, or drag one."
+}
