@@ -16,7 +16,7 @@
 }
 
 html, body { background: var(--night) }
-.page { min-height: 100dvh; background: radial-gradient(circle at 35% 25rem, #1d4650, var(--night) 55rem) }
+.page { --border: var(--rule); --secondary: #e8dab5; min-height: 100dvh; background: radial-gradient(circle at 35% 25rem, #1d4650, var(--night) 55rem) }
 h1, h2, h3, p { margin: 0 }
 canvas { display: block; width: 100%; aspect-ratio: 860 / 740 }
 
@@ -44,7 +44,8 @@ canvas { display: block; width: 100%; aspect-ratio: 860 / 740 }
 .masthead p { font-size: 0.95rem; font-style: italic; color: #b5ccc8 }
 
 .sea { grid-area: sea; align-self: start; background: var(--paper); border-radius: 6px; box-shadow: 0 12px 40px #0008 }
-#chart { border-radius: 6px; touch-action: none; cursor: pointer; user-select: none; -webkit-tap-highlight-color: transparent }
+.sea:has(:focus-visible) { outline: 3px solid var(--gold) }
+#chart { outline: 0; border-radius: 6px; touch-action: none; cursor: pointer; user-select: none; -webkit-tap-highlight-color: transparent }
 
 .guidance {
   display: grid;
@@ -82,6 +83,10 @@ canvas { display: block; width: 100%; aspect-ratio: 860 / 740 }
 /* Its size is contained, so that a long gazette scrolls and doesn't stretch the page. */
 .gazette { grid-area: gazette; contain: size; min-height: 9rem; overflow-y: auto; padding: 0.75rem 1rem; border-radius: 6px; background: var(--paper); color: var(--ink) }
 .gazette h2 { margin-bottom: 0.6rem; padding-bottom: 0.3rem; border-bottom: 3px double var(--faded); font-size: 1rem; letter-spacing: 0.14em; text-align: center; text-transform: uppercase }
+.gazette .aside { margin-top: 0.9rem; padding-top: 0.7rem; border-top: 1px solid var(--rule); font-style: italic; line-height: 1.3; text-align: center; color: var(--faded) }
+.news { margin-bottom: 0.6rem; padding-left: 0.6rem; border-left: 3px solid var(--nation); font-size: 0.95rem; line-height: 1.25 }
+.news small { display: block; font-size: 0.82rem; font-style: italic; color: var(--faded) }
+.landing { margin-bottom: 0.6rem; padding: 0.15rem 0.4rem; font-size: 0.82rem; font-weight: bold; text-align: center; background: #e8dab5 }
 .articles { display: grid; gap: 0.55rem; margin: 0; padding-left: 1.6rem; list-style: upper-roman; font-size: 1rem; line-height: 1.3 }
 .articles li { margin: 0 }
 
@@ -89,10 +94,11 @@ canvas { display: block; width: 100%; aspect-ratio: 860 / 740 }
 .controls button { flex: auto; padding-inline: 0.6rem; border: 1px solid #b5ccc866; background: #ffffff10; color: var(--paper) }
 .controls button:hover:enabled { background: #ffffff26 }
 
-dialog { border: 6px double var(--faded); background: var(--paper); color: var(--ink) }
+dialog { width: min(30rem, 100vw - 1rem); max-width: none; border: 6px double var(--faded); background: var(--paper); color: var(--ink) }
 dialog h2 { font-size: 1.5rem; text-align: center }
 dialog small { display: block; font-size: 0.9rem; font-weight: normal; color: var(--faded) }
-dialog.help { width: min(40rem, 100vw - 1rem); max-width: none }
+dialog.help { width: min(40rem, 100vw - 1rem) }
+.help .shortcuts { display: grid; grid-template-columns: repeat(auto-fit, minmax(13rem, 1fr)); column-gap: 2rem }
 .help h2 { outline: 0 }
 .help h3 { font-size: 1.1rem }
 .help > * + * { margin-top: 0.7rem }
@@ -107,5 +113,5 @@ dialog.help { width: min(40rem, 100vw - 1rem); max-width: none }
   .masthead p { display: none }
   .guidance { margin: 0 0.75rem; font-size: 1rem }
   .nation .score { font-size: 1.8rem }
-  .gazette { contain: none }
+  .gazette { contain: none; max-height: 24rem }
 }

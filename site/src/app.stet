@@ -3,6 +3,7 @@ import ./commands
 import ./helm
 import ./views/chart { Chart }
 import ./views/controls { Controls }
+import ./views/gazette { Gazette }
 import ./views/new_game { NewGame }
 import ./views/rules
 import ./views/scoreboard { Scoreboard }
@@ -31,10 +32,7 @@ view Playing() {
       <Chart/>
       <p class="guidance" role="status">{helm.guidance()}</p>
     </div>
-    <section class="gazette">
-      <h2>"The Constitution"</h2>
-      <rules.Summary/>
-    </section>
+    <Gazette/>
     <Controls/>
   </main>
 }

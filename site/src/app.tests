@@ -1,7 +1,9 @@
 // Sea 1 has grounds at C3, C5, D4, D8, E2, E5, E10, F4, F6, F8, G3 and G5, and opposite those.
 // The Republic's boats start at C4, A6 and C8, around its buoy at D6.
 import test_tabs { css, wait }
-import ./player { chart, click_on, figures, guidance, open_game, pixel, point_to, row, tint }
+import ./player {
+  chart, click_on, color_near, figures, guidance, open_game, owner, pixel, point_to, row, tint,
+}
 
 with test_tabs
 
@@ -131,4 +133,43 @@ test "a saved game that can't be read gives a fresh one" {
   tab.reload()
   row(tab, "C4", "E2")
   expect figures(tab, ".haul")[0] == "Next haul 3"
+}
+
+test "an overlap is hatched, earns nothing for either side, and makes the news" {
+  tab = open_game()
+  row(tab, "A6", "E6")
+  row(tab, "K4", "H4")
+  row(tab, "E6", "H6")
+  row(tab, "H4", "F6")
+  wait(2s)
+
+  // F6 and H6 are in dispute. That leaves C5 and E5 to the west and K7 and I7 to the east, and the
+  // first of each pair has grown to two fish.
+  expect figures(tab, ".score") == ["4 fish landed", "5 fish landed"]
+  expect owner(color_near(tab, "G6", 0.0, 12.0)) == "disputed"
+  expect tab.texts(css(".landing")) == [
+    "Round 2: the Republic lands 3, the Kingdom 3",
+    "Round 1: the Republic lands 1, the Kingdom 2",
+  ]
+  expect tab.texts(css(".news small"))[..2]
+    == ["5 fish enclosed, less 2 disputed, leaves 3.", "5 fish enclosed, and none disputed."]
+  news = tab.texts(css(".news"))
+  expect news[0].starts_with("The Kingdom rows to F6, and its wedge spoils 2 grounds.")
+  expect news[1].starts_with("The Republic rows to H6, and annexes 3 grounds.")
+}
+
+test "the chart marks just the legal moves, and draws each shoal in its owner's color" {
+  tab = open_game()
+  click_on(tab, "C4")
+  marked = ["G4", "C1", "G2", "F1"].map(name => color_near(tab, name, 0.0, 0.0).b < 100)
+  expect marked == [true, true, false, false]
+
+  // One fish covers the middle of its ground, and two leave a gap there.
+  tab.press("escape")
+  expect owner(color_near(tab, "C5", 0.0, 0.0)) == "west"
+  expect owner(color_near(tab, "K7", 0.0, 0.0)) == "east"
+  row(tab, "A6", "B6")
+  row(tab, "M6", "L6")
+  wait(2s)
+  expect color_near(tab, "C5", 0.0, 0.0).g > 150 and color_near(tab, "C5", 0.0, 7.0).g < 100
 }

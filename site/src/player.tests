@@ -64,13 +64,15 @@ pub fn color_near(tab: BrowserTab, name: Str, dx: F64, dy: F64, target: Str = ""
   tab.color_at(canvas, x + dx * scale, y + dy * scale)
 }
 
-// Who seems to own the water in the middle of the square to the southeast of a point.
-pub fn tint(tab: BrowserTab, name: Str, target: Str = "") -> Text {
-  color = color_near(tab, name, 30.0, 30.0, target: target)
+// Whose color this seems to be.
+pub fn owner(color: TestColor) -> Text {
+  if color.g > color.b + 45 { return "disputed" }
   if color.b > color.g + 15 { return "east" }
-  if color.r > color.g + 28 { return "west" }
-  if color.g > color.b + 45 { "disputed" } else { "open" }
+  if color.r > color.g + 28 { "west" } else { "open" }
 }
+
+// Who seems to own the water in the middle of the square to the southeast of a point.
+pub fn tint(tab: BrowserTab, name: Str) -> Text { owner(color_near(tab, name, 30.0, 30.0)) }
 
 // A line of both nations' cards, such as ".rope", with the west's first.
 pub fn figures(tab: BrowserTab, line: Str) -> List<Text> { tab.texts(css(".nation {line}")) }
