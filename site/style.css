@@ -94,6 +94,8 @@ canvas { display: block; width: 100%; aspect-ratio: 860 / 740 }
 .controls button { flex: auto; padding-inline: 0.6rem; border: 1px solid #b5ccc866; background: #ffffff10; color: var(--paper) }
 .controls button:hover:enabled { background: #ffffff26 }
 
+.binding { padding: calc(10px + 1vw) }
+
 dialog { width: min(30rem, 100vw - 1rem); max-width: none; border: 6px double var(--faded); background: var(--paper); color: var(--ink) }
 dialog h2 { font-size: 1.5rem; text-align: center }
 dialog small { display: block; font-size: 0.9rem; font-weight: normal; color: var(--faded) }

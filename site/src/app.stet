@@ -1,6 +1,9 @@
+import json
 import widgets/shortcuts
 import ./commands
 import ./helm
+import ./session
+import ./views/atlas { Atlas }
 import ./views/chart { Chart }
 import ./views/controls { Controls }
 import ./views/gazette { Gazette }
@@ -15,7 +18,13 @@ view Page() {
     class="page light"
     on.keydown={if @listener.press(event, commands.all) is some(order) { commands.run(order) }}
   >
-    <Playing/>
+    if session.shows_atlas {
+      <div class="binding">
+        <Atlas key={json.encode(session.voyage)} game={session.game} opponent={session.opponent}/>
+      </div>
+    } else {
+      <Playing/>
+    }
     if commands.open_dialog == :new_game { <NewGame on.close={commands.close_dialog()}/> }
     if commands.open_dialog == :help { <rules.Help on.close={commands.close_dialog()}/> }
   </div>

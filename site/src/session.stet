@@ -31,6 +31,8 @@ live is_rivals_turn = @opponent.rival is not none and @game.to_move() == :east
 pub live awaits_rival = @is_at_rest and @is_rivals_turn
 pub live awaits_player = @is_at_rest and not @is_rivals_turn
 
+pub live shows_atlas = @game.is_over() and @being_hauled is none
+
 // A move that the rival is thinking about.
 pub var pondered: Move? = none
 

@@ -71,7 +71,9 @@ fn paint_still(pen: Pen, sea: Sea, seconds: F64) {
   paint_afloat(pen, sea, seconds)
 }
 
-fn paint_waters(pen: Pen, sea: Sea) { waters.paint(pen, border_of(sea.west), border_of(sea.east)) }
+pub fn paint_waters(pen: Pen, sea: Sea) {
+  waters.paint(pen, border_of(sea.west), border_of(sea.east))
+}
 
 fn paint_rowing(pen: Pen, game: Game, move: Move, fraction: F64, seconds: F64) {
   (side, sea) = (game.to_move(), game.sea)
@@ -87,7 +89,7 @@ fn paint_rowing(pen: Pen, game: Game, move: Move, fraction: F64, seconds: F64) {
   vessels.paint_boat(pen, side, move.boat, now_at, seconds, stroke_phase: 3.0 * tau * fraction)
 }
 
-fn paint_afloat(pen: Pen, sea: Sea, seconds: F64, except: Point? = none) {
+pub fn paint_afloat(pen: Pen, sea: Sea, seconds: F64, except: Point? = none) {
   fish.paint_grounds(pen, sea, seconds)
   for side in Side.all {
     fleet = sea.fleet(side)

@@ -41,7 +41,7 @@ fn paint_dispute(pen: Pen, west: [Spot], east: [Spot]) {
   pen.restore()
 }
 
-fn paint_rope(pen: Pen, border: [Spot], side: Side) {
+pub fn paint_rope(pen: Pen, border: [Spot], side: Side) {
   trace_loop(pen, border)
   stroke(pen, color(side), 4.5)
   stroke(pen, ink.paper, 1.6, dash: 3.0, gap: 7.0)

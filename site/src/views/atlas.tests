@@ -1,0 +1,90 @@
+// The figures in these tests come from a separate model of the rules, which shares no code with
+// them.
+import test_tabs { BrowserTab, css, wait }
+import ../player { color_near, open_first_visit, owner, row }
+
+with test_tabs
+
+// Eleven rounds on sea 1, and the west's last move. Each is a boat's number and where it goes.
+const nearly_a_game = "1E2 1I10 3F6 3H6 2A4 2M8 3I6 3F6 3J4 3E5 1G1 2M9 "
+  + "3I7 1G11 2A3 3G3 3G9 3E5 3J8 3D4 1I1 1E11 3I9"
+
+fn open_saved(opponent: Str, moves: Str) -> BrowserTab {
+  saved = moves.words().list().map(move => {
+    y = (move[2..].to_int() else panic("no such row")) - 1
+    "\{\"boat\": {Int(move[0]) - 49}, \"to\": \{\"x\": {Int(move[1]) - 65}, \"y\": {y}}}"
+  })
+
+  tab = open_first_visit()
+  tab.store(
+    :local,
+    "voyage",
+    "\{\"sea\": 1, \"opponent\": \"{opponent}\", \"moves\": [{saved.join(", ")}]}",
+  )
+  tab
+}
+
+fn open_atlas() -> BrowserTab { open_saved("duchy", "{nearly_a_game} 3G5") }
+
+test "the last move brings the atlas, and taking it back returns to the game" {
+  set_time_limit(2m)
+  tab = open_saved("kingdom", nearly_a_game)
+  expect tab.count(css(".plate")) == 0
+  row(tab, "D4", "G5")
+  wait(2s)
+  expect tab.is_visible("The Republic of Rowboat prevails, by 198 fish to 191.")
+  expect tab.count(css(".plate")) == 12
+
+  tab.click("Take back")
+  row(tab, "D4", "E3")
+  wait(2s)
+  expect tab.is_visible("Each nation lands 193 fish, and both declare victory.")
+}
+
+test "each plate has its own round's hauls, title and borders" {
+  set_time_limit(2m)
+  tab = open_atlas()
+  expect tab.texts(css(".hauls .west"))
+    == [3, 8, 14, 16, 19, 24, 24, 17, 17, 15, 18, 23].map(fish => "Republic {fish} fish")
+  expect tab.texts(css(".hauls .east"))
+    == [3, 8, 14, 16, 21, 25, 20, 20, 17, 14, 17, 16].map(fish => "Duchy {fish} fish")
+
+  // In round 8 the Republic only shuffles a boat, while the Duchy's goes to G3.
+  expect tab.texts(css(".plate h3"))[7] == "Plate VIII The Outrage at G3"
+  expect tab.texts(css(".plate p:not(.hauls)"))[7]
+    == "Wherein the Duchy, to the wonder of the gulls, casts into dispute 3 grounds of the Republic."
+
+  // The water between G4 and H5 changes hands in that round, and the water by I8 doesn't.
+  colors = [7, 8].map(number => {
+    plate = css(".plate:nth-child({number}) canvas")
+    ["G4", "I8"].map(name => owner(color_near(tab, name, 30.0, 30.0, target: plate)))
+  })
+
+  expect colors[0] == ["west", "east"] and colors[1] == ["disputed", "east"]
+}
+
+test "the large map plays through the rounds, and then follows the slider" {
+  set_time_limit(2m)
+  tab = open_atlas()
+  expect tab.is_visible("The Founding")
+  wait(7s)
+  expect tab.is_visible("Round 12")
+
+  // The Republic's waters reach the square by E3 only after the first round.
+  map = css(".frontispiece canvas")
+  claimed = color_near(tab, "E3", 30.0, 30.0, target: map)
+  tab.type("Round", "1")
+  wait(2s)
+  expect tab.is_visible("Round 1")
+  expect color_near(tab, "E3", 30.0, 30.0, target: map).g > claimed.g + 60
+}
+
+test "the atlas fits a phone, and a new game can be started from it" {
+  set_time_limit(2m)
+  tab = open_atlas()
+  tab.resize(360, 740)
+  expect not tab.overflows_horizontally(css("html"))
+  tab.click("New game")
+  tab.click("Launch")
+  expect tab.is_visible("Round 1 of 12")
+}
