@@ -96,6 +96,9 @@ canvas { display: block; width: 100%; aspect-ratio: 860 / 740 }
 
 .binding { padding: calc(10px + 1vw) }
 
+.ledger { --background: var(--paper); --card: var(--paper); --muted: #e8dab5; --muted-foreground: var(--faded); max-width: 58rem; margin: 0 auto }
+.ledger p { margin-top: 0.6rem; font-size: 0.9rem; font-style: italic; text-align: center; color: var(--faded) }
+
 dialog { width: min(30rem, 100vw - 1rem); max-width: none; border: 6px double var(--faded); background: var(--paper); color: var(--ink) }
 dialog h2 { font-size: 1.5rem; text-align: center }
 dialog small { display: block; font-size: 0.9rem; font-weight: normal; color: var(--faded) }

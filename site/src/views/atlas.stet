@@ -10,6 +10,7 @@ import ../session
 import ../words/history { Plate }
 import ../words/nations { Opponent }
 import ./frontispiece { Frontispiece }
+import ./ledger { Ledger }
 
 pub view Atlas(game: Game, opponent: Opponent) {
   <main class="atlas">
@@ -21,6 +22,8 @@ pub view Atlas(game: Game, opponent: Opponent) {
     <div class="plates">
       for plate in history.plates(game, opponent) { <PlateView plate={plate} opponent={opponent}/> }
     </div>
+    <h2 class="part">"A Table of the Fisheries"</h2>
+    <Ledger game={game} opponent={opponent}/>
   </main>
 }
 

@@ -73,7 +73,7 @@ test "the large map plays through the rounds, and then follows the slider" {
   // The Republic's waters reach the square by E3 only after the first round.
   map = css(".frontispiece canvas")
   claimed = color_near(tab, "E3", 30.0, 30.0, target: map)
-  tab.type("Round", "1")
+  tab.type("Round to show", "1")
   wait(2s)
   expect tab.is_visible("Round 1")
   expect color_near(tab, "E3", 30.0, 30.0, target: map).g > claimed.g + 60
@@ -87,4 +87,13 @@ test "the atlas fits a phone, and a new game can be started from it" {
   tab.click("New game")
   tab.click("Launch")
   expect tab.is_visible("Round 1 of 12")
+}
+
+test "the table has each round's hauls, disputes and areas" {
+  set_time_limit(2m)
+  tab = open_atlas()
+  expect tab.count(css(".ledger tbody tr")) == 12
+  cells = tab.texts(css(".ledger tbody td"))
+  expect cells[24..30] == ["5", "19", "21", "3", "18.0", "17.5"]
+  expect cells[66..] == ["12", "23", "16", "7", "35.0", "25.0"]
 }

@@ -48,7 +48,7 @@ pub view Frontispiece(game: Game) {
       </span>
       <input
         type="range"
-        aria-label="Round"
+        aria-label="Round to show"
         min="0"
         max={game.rounds.size}
         value={@thumb}
