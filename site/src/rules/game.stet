@@ -62,6 +62,9 @@ pub fn Game.rope(self) -> Int { rope_in_round(@round()) }
 
 pub fn Game.score(self, side: Side) -> Int { @rounds.sum(sea => sea.haul(side)) }
 
+// The sea as the game began, and then at the end of each round.
+pub fn Game.ages(self) -> List<Sea> { [@turns.first()?.before else @sea] + @rounds }
+
 // The nation that has landed more fish, or none if they're level.
 pub fn Game.leader(self) -> Side? {
   claim every side: Side { (result == side) == (@score(side) > @score(side.other())) }

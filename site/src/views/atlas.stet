@@ -1,9 +1,11 @@
 // What the page shows once the last round has been played.
 import browser
 import icons { Icon }
+import widgets/toasts
 import ../commands
 import ../paint/ink
 import ../paint/plates
+import ../paint/poster
 import ../rules/fleet { Side }
 import ../rules/game { Game }
 import ../session
@@ -24,7 +26,17 @@ pub view Atlas(game: Game, opponent: Opponent) {
     </div>
     <h2 class="part">"A Table of the Fisheries"</h2>
     <Ledger game={game} opponent={opponent}/>
+    <toasts.ToastList/>
   </main>
+}
+
+fn save_poster(game: Game, opponent: Opponent) {
+  if poster.draw(game, opponent) is some(canvas)
+      and await canvas.blob("image/png") is some(picture) {
+    Files.download(File([picture], "rowboat-atlas.png", type: "image/png"))
+  } else {
+    toasts.show("This browser couldn’t make the picture.", kind: :error)
+  }
 }
 
 view TitlePage(game: Game, opponent: Opponent) {
@@ -41,6 +53,9 @@ view TitlePage(game: Game, opponent: Opponent) {
     <div class="actions">
       <button class="primary" on.click={commands.run(:new_game)}>
         <Icon name={icons.flag}/>"New game"
+      </button>
+      <button on.click={await save_poster(game, opponent)}>
+        <Icon name={icons.download}/>"Save as a picture"
       </button>
       <button on.click={commands.run(:take_back)}><Icon name={icons.undo_2}/>"Take back"</button>
     </div>

@@ -1,6 +1,6 @@
 // The figures in these tests come from a separate model of the rules, which shares no code with
 // them.
-import test_tabs { BrowserTab, css, wait }
+import test_tabs { BrowserTab, becomes_true, css, wait }
 import ../player { color_near, open_first_visit, owner, row }
 
 with test_tabs
@@ -96,4 +96,14 @@ test "the table has each round's hauls, disputes and areas" {
   cells = tab.texts(css(".ledger tbody td"))
   expect cells[24..30] == ["5", "19", "21", "3", "18.0", "17.5"]
   expect cells[66..] == ["12", "23", "16", "7", "35.0", "25.0"]
+}
+
+test "the atlas can be saved as a picture" {
+  set_time_limit(2m)
+  tab = open_atlas()
+  tab.click("Save as a picture")
+  expect becomes_true(10s, () => tab.downloads().size == 1)
+  file = tab.downloads()[0]
+  expect file.name == "rowboat-atlas.png" and file.body[1..].starts_with("PNG")
+  expect (file.body.be32(16), file.body.be32(20)) == (some(2146), some(2433))
 }

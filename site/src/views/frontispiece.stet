@@ -3,7 +3,6 @@ import browser
 import ../paint/ink
 import ../paint/plates
 import ../rules/game { Game }
-import ../rules/sea { Sea }
 
 const rounds_a_second = 2.0
 
@@ -13,7 +12,7 @@ pub view Frontispiece(game: Game) {
   var moment = 0.0
   var is_playing = true
 
-  live seas: List<Sea> = [game.turns[0].before] + game.rounds
+  live seas = game.ages()
   live round = @moment.round().to_int_clamped(0, game.rounds.size)
   live thumb = if @is_playing { @round } else { @goal }
 
