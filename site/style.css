@@ -25,13 +25,13 @@ canvas { display: block; width: 100%; aspect-ratio: 860 / 740 }
 
 /* The chart is as large as the window's height allows, and the rest stands beside it. */
 .game {
-  --chart-width: max(30rem, (100dvh - 6rem) * 860 / 740);
+  --chart-width: max(22rem, (100dvh - 6rem) * 860 / 740);
   display: grid;
   grid-template:
     "sea masthead" auto
     "sea score" auto
     "sea gazette" minmax(0, 1fr)
-    "sea controls" auto / minmax(0, var(--chart-width)) clamp(19rem, 29vw, 25rem);
+    "sea controls" auto / minmax(0, var(--chart-width)) clamp(20rem, 34vw, 25rem);
   gap: 0.75rem 1.5rem;
   justify-content: center;
   padding: 1.25rem;
@@ -81,7 +81,7 @@ canvas { display: block; width: 100%; aspect-ratio: 860 / 740 }
 .gauge div { height: 6px; border-radius: 3px; background: repeating-linear-gradient(115deg, var(--nation) 0 5px, #fff8 5px 7px); transition: width 0.15s }
 
 /* Its size is contained, so that a long gazette scrolls and doesn't stretch the page. */
-.gazette { grid-area: gazette; contain: size; min-height: 9rem; overflow-y: auto; padding: 0.75rem 1rem; border-radius: 6px; background: var(--paper); color: var(--ink) }
+.gazette { grid-area: gazette; contain: size; min-height: 15rem; overflow-y: auto; padding: 0.75rem 1rem; border-radius: 6px; background: var(--paper); color: var(--ink) }
 .gazette h2 { margin-bottom: 0.6rem; padding-bottom: 0.3rem; border-bottom: 3px double var(--faded); font-size: 1rem; letter-spacing: 0.14em; text-align: center; text-transform: uppercase }
 .gazette .aside { margin-top: 0.9rem; padding-top: 0.7rem; border-top: 1px solid var(--rule); font-style: italic; line-height: 1.3; text-align: center; color: var(--faded) }
 .news { margin-bottom: 0.6rem; padding-left: 0.6rem; border-left: 3px solid var(--nation); font-size: 0.95rem; line-height: 1.25 }
@@ -96,7 +96,8 @@ canvas { display: block; width: 100%; aspect-ratio: 860 / 740 }
 
 .binding { padding: calc(10px + 1vw) }
 
-.ledger { --background: var(--paper); --card: var(--paper); --muted: #e8dab5; --muted-foreground: var(--faded); max-width: 58rem; margin: 0 auto }
+.ledger { max-width: 58rem; margin: 0 auto }
+.ledger :is(th, td) { padding-block: 0.3rem; background: var(--paper) }
 .ledger p { margin-top: 0.6rem; font-size: 0.9rem; font-style: italic; text-align: center; color: var(--faded) }
 
 dialog { width: min(30rem, 100vw - 1rem); max-width: none; border: 6px double var(--faded); background: var(--paper); color: var(--ink) }
@@ -112,8 +113,8 @@ dialog.help { width: min(40rem, 100vw - 1rem) }
 .opponents label { padding: 0.45rem 0.7rem; border: 1px solid var(--rule); border-radius: 4px; cursor: pointer }
 .opponents label:has(:checked) { border-color: var(--primary); background: #fffaf0 }
 
-@media (max-width: 820px) {
-  .game { grid-template: "masthead" "score" "sea" "controls" "gazette" / minmax(0, 1fr); gap: 0.6rem; padding: 0.6rem 0.4rem }
+@media (max-width: 640px), (orientation: portrait) {
+  .game { max-width: 48rem; margin: 0 auto; grid-template: "masthead" "score" "sea" "controls" "gazette" / minmax(0, 1fr); gap: 0.6rem; padding: 0.6rem 0.4rem }
   .masthead h1 { font-size: 1.7rem }
   .masthead p { display: none }
   .guidance { margin: 0 0.75rem; font-size: 1rem }

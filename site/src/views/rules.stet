@@ -10,7 +10,8 @@ pub view Summary() {
   <ol class="articles">
     <li>
       <b>"Row one boat a turn, "</b>
-      "up to {reach} leagues. The rope around your boats and your buoy is your border."
+      "up to {reach} leagues (a league is one step of the grid). "
+      "The rope around your boats and your buoy is your border."
     </li>
     <li>
       <b>"Land the fish inside it "</b>
