@@ -78,3 +78,10 @@ test "with the game open in two tabs, the rival replies once" {
 
   expect figures(tab, ".score") == figures(other, ".score")
 }
+
+test "random clicks, keys and reloads never break the page" {
+  set_time_limit(2m)
+  tab = open_first_visit()
+  row(tab, "C4", "E2")
+  tab.run_random_steps(40)
+}

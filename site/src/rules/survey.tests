@@ -1,4 +1,9 @@
-test "every sea has its grounds apart, and is the same from both sides" (number: SeaNumber) {
+test "every sea has its grounds apart, and is the same from both sides" {
+  set_time_limit(3m)
+  for number in 1..=last_sea { expect_fair(number) }
+}
+
+fn expect_fair(number: SeaNumber) {
   sea = chart(number)
   places = Set.of(sea.grounds.map(ground => ground.at))
   expect sea.grounds.size == 24 and places.size == 24

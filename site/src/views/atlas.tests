@@ -5,9 +5,9 @@ import ../player { color_near, open_first_visit, owner, row }
 
 with test_tabs
 
-// Eleven rounds on sea 1, and the west's last move. Each is a boat's number and where it goes.
-const nearly_a_game = "1E2 1I10 3F6 3H6 2A4 2M8 3I6 3F6 3J4 3E5 1G1 2M9 "
-  + "3I7 1G11 2A3 3G3 3G9 3E5 3J8 3D4 1I1 1E11 3I9"
+// These were played on sea 1. Each move is a boat's number and where it goes.
+const eleven_rounds =
+  "1E2 1I10 3F6 3H6 2A4 2M8 3I6 3F6 3J4 3E5 1G1 2M9 " + "3I7 1G11 2A3 3G3 3G9 3E5 3J8 3D4 1I1 1E11"
 
 fn open_saved(opponent: Str, moves: Str) -> BrowserTab {
   saved = moves.words().list().map(move => {
@@ -24,11 +24,11 @@ fn open_saved(opponent: Str, moves: Str) -> BrowserTab {
   tab
 }
 
-fn open_atlas() -> BrowserTab { open_saved("duchy", "{nearly_a_game} 3G5") }
+fn open_atlas() -> BrowserTab { open_saved("duchy", "{eleven_rounds} 3I9 3G5") }
 
 test "the last move brings the atlas, and taking it back returns to the game" {
   set_time_limit(2m)
-  tab = open_saved("kingdom", nearly_a_game)
+  tab = open_saved("kingdom", "{eleven_rounds} 3I9")
   expect tab.count(css(".plate")) == 0
   row(tab, "D4", "G5")
   wait(2s)
@@ -106,4 +106,15 @@ test "the atlas can be saved as a picture" {
   file = tab.downloads()[0]
   expect file.name == "rowboat-atlas.png" and file.body[1..].starts_with("PNG")
   expect (file.body.be32(16), file.body.be32(20)) == (some(2146), some(2433))
+}
+
+test "the rival's last reply brings the atlas too" {
+  set_time_limit(2m)
+  tab = open_saved("empire", eleven_rounds)
+
+  // The scores are level, and this move throws away most of the Republic's grounds.
+  row(tab, "A3", "D5")
+  wait(5s)
+  expect tab.texts(css(".verdict"))[0].starts_with("The Empire of Skiff prevails")
+  expect tab.has_text(css(".dedication"), "The Republic is included for scale.")
 }

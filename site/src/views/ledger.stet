@@ -1,6 +1,6 @@
 // The atlas's table of fish and water, round by round.
-import extra/data_table
 import fields
+import extra/data_table
 import ../rules/game { Game }
 import ../words/nations { Opponent }
 
