@@ -60,6 +60,7 @@ test "nothing can be moved while a boat is under way, and taking back stops just
   click_on(tab, "I2")
   expect guidance(tab) == "The Kingdom rows to L6."
   tab.click("Take back")
+  expect guidance(tab) == "Your move, Kingdom. Pick a boat, or drag one."
   wait(1s)
   expect guidance(tab) == "Your move, Kingdom. Pick a boat, or drag one."
   expect figures(tab, ".haul") == ["Next haul 3", "Next haul 1"]
