@@ -97,7 +97,7 @@ canvas { display: block; width: 100%; aspect-ratio: 860 / 740 }
 .binding { padding: calc(10px + 1vw) }
 
 .ledger { max-width: 58rem; margin: 0 auto }
-.ledger :is(th, td) { padding-block: 0.3rem; background: var(--paper) }
+.ledger :is(tr, th, td) { background: var(--paper) }
 .ledger p { margin-top: 0.6rem; font-size: 0.9rem; font-style: italic; text-align: center; color: var(--faded) }
 
 dialog { width: min(30rem, 100vw - 1rem); max-width: none; border: 6px double var(--faded); background: var(--paper); color: var(--ink) }

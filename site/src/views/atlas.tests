@@ -84,6 +84,7 @@ test "the atlas fits a phone, and a new game can be started from it" {
   tab = open_atlas()
   tab.resize(360, 740)
   expect not tab.overflows_horizontally(css("html"))
+  expect tab.bounding_boxes(css(".ledger tbody td")).all(cell => cell.x + cell.width <= 360.0)
   tab.click("New game")
   tab.click("Launch")
   expect tab.is_visible("Round 1 of 12")

@@ -42,7 +42,7 @@ pub view Ledger(game: Game, opponent: Opponent) {
   live table = data_table.table(entries(game), entry => "{entry.round}", @columns)
 
   <div class="ledger">
-    <data_table.Table table={@table} label="The fisheries, round by round" cards={false}>
+    <data_table.Table table={@table} label="The fisheries, round by round">
       view cell(entry, field) {
         match field {
           "west_area" => "{entry.west_area.to_fixed(1)}"
