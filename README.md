@@ -30,7 +30,7 @@ These hold for every input, in calls that return.
 - **Waters.** A point is outside a nation's waters exactly when a straight line parts it from all four vessels. So the waters are the convex hull, with its border.
 - **Scoring.** Each ground on the list is counted once: for one nation, as disputed, or as open. An overlap earns nothing. If the nations swapped fleets they would swap hauls, so both have the same rule for borders. A score changes only at the end of a round, by that round's haul, and the leader is the nation with more fish.
 - **Turns.** A move is accepted exactly when the game isn't over, and the point is free, in reach and within the rope. It moves that one boat and no other vessel, and passes the turn. A refused move changes nothing. There are at most 24 turns, and no two vessels ever share a point. Being on a grid point is part of a vessel's type.
-- **The rope.** No move leaves a fleet needing more rope than it has. Each straight stretch is measured exactly and rounded up to a millionth of a league. Finding the stretches is only tested, and that the starting fleets fit is checked whenever a game is made.
+- **The rope.** No move leaves a fleet needing more rope than it has. Each straight stretch is measured exactly and rounded up to a millionth of a league. Finding the stretches and adding them up is only tested, and that the starting fleets fit is checked whenever a game is made.
 - **The rivals.** The profit that a rival reckons on counts only grounds that it would hold alone, and it always values a disputed fish below a landed one. Its plans are all legal, and the first is the one that it rates highest. How profit and spite add up to a rating, and that no legal move is overlooked, are only tested.
 
 ## What's only tested

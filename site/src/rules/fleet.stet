@@ -35,7 +35,14 @@ pub fn Fleet.vessels(self) -> [Point; 4] { [@buoy, @boats[0], @boats[1], @boats[
 
 // Whether the point is in this nation's waters. Both nations use it, so a point on a border is
 // inside for either of them.
-pub fn Fleet.claims(self, point: Point) -> Bool { rope.encloses(@vessels(), point) }
+pub fn Fleet.claims(self, point: Point) -> Bool {
+  claim result == rope.encloses([@buoy, @boats[0], @boats[1], @boats[2]], point)
+
+  // A nation's own vessels are never outside its waters.
+  claim result or (point != @buoy and not @boats.has(point))
+
+  rope.encloses(@vessels(), point)
+}
 
 pub fn Fleet.border(self) -> List<Point> { rope.corners(@vessels()) }
 
