@@ -29,6 +29,17 @@ pub type Game {
   }
   // No two vessels share a point.
   claim are_apart(@sea.west, @sea.east)
+  // The record that the gazette and the atlas are made from is the game that was played.
+  claim every i, turn in @turns {
+    turn.side == (if i % 2 == 0 { Side.west } else { Side.east })
+      and sea_left_by(turn) == if i + 1 < @turns.size { @turns[i + 1].before } else { @sea }
+  }
+  claim every i, sea in @rounds { sea == @turns[2 * i + 1].after() }
+
+// Shoals change once a round, when the east has moved and the nets have come in.
+spec fn sea_left_by(turn: Turn) -> Sea {
+  if turn.side == :east { turn.after().next_season() } else { turn.after() }
+}
 
 spec fn are_apart(west: Fleet, east: Fleet) -> Bool {
   every i in 0..4 {
@@ -41,6 +52,8 @@ spec fn are_apart(west: Fleet, east: Fleet) -> Bool {
 }
 
 pub fn Game.new(number: SeaNumber) -> Game {
+  claim result.sea == survey.chart(number) and result.turns.is_empty()
+
   sea = survey.chart(number)
   if max(sea.west.rope_needed(), sea.east.rope_needed()) > rope_in_round(1) * rope.league {
     panic("the first rope doesn't go around the starting fleets")
@@ -58,7 +71,11 @@ pub fn Game.to_move(self) -> Side {
   if @turns.size % 2 == 0 { :west } else { :east }
 }
 
-pub fn Game.rope(self) -> Int { rope_in_round(@round()) }
+pub fn Game.rope(self) -> Int {
+  claim @is_over() or result == 16 + @rounds.size
+
+  rope_in_round(@round())
+}
 
 pub fn Game.score(self, side: Side) -> Int { @rounds.sum(sea => sea.haul(side)) }
 
@@ -81,6 +98,7 @@ pub fn Game.refusal(self, move: Move) -> Refusal? {
 pub fn Game.play(edit self, move: Move) {
   spec side = old @to_move()
   spec moved = (old @sea.fleet(side)).after(move)
+  spec rowed = (old @sea).after(side, move)
   claim succeeds
     == (old @turns.size < 24
       and grid.squared_distance(old @sea.fleet(side).boats[move.boat], move.to) <= 16
@@ -100,10 +118,21 @@ pub fn Game.play(edit self, move: Move) {
   // The nets come in once a round, after the east's move.
   claim if succeeds {
     every nation: Side {
-      @score(nation)
-        == old @score(nation)
-          + if side == :east { (old @sea).after(side, move).haul(nation) } else { 0 }
+      @score(nation) == old @score(nation) + if side == :east { rowed.haul(nation) } else { 0 }
     }
+  }
+
+  // The shoals grow once a round, after that haul, and no ground ever moves.
+  claim if succeeds {
+    @sea == if side == :east { rowed.next_season() } else { rowed }
+  }
+
+  claim @sea.grounds.size == old @sea.grounds.size
+  claim every i, ground in old @sea.grounds { @sea.grounds[i].at == ground.at }
+
+  // The record only gains this turn.
+  claim if succeeds {
+    @turns == old @turns + [Turn { side, move, before: old @sea }]
   }
 
   if @refusal(move) is some(why) { fail why }

@@ -22,6 +22,9 @@ pub fn Sea.is_occupied(self, point: Point) -> Bool {
 }
 
 pub fn Sea.after(self, side: Side, move: Move) -> Sea {
+  claim result.fleet(side) == @fleet(side).after(move)
+  claim result.fleet(side.other()) == @fleet(side.other()) and result.grounds == @grounds
+
   match side {
     :west => Sea { ..self, west: @west.after(move) }
     :east => Sea { ..self, east: @east.after(move) }
@@ -53,13 +56,24 @@ pub fn Sea.fish_at(self, ground: Ground, status: Status) -> Int {
 pub fn Sea.fish(self, status: Status) -> Int { @grounds.sum(ground => @fish_at(ground, status)) }
 
 // What a nation would land if the nets came in now.
-pub fn Sea.haul(self, side: Side) -> Int { @fish(:held(side)) }
+pub fn Sea.haul(self, side: Side) -> Int {
+  claim result == @grounds.sum(ground => {
+    is_ours_alone = @fleet(side).claims(ground.at) and not @fleet(side.other()).claims(ground.at)
+    if is_ours_alone { ground.shoal } else { 0 }
+  })
+
+  @fish(:held(side))
+}
 
 // Fish prefer stable government. A shoal grows wherever one nation held it in peace, and is back to
 // a single fish wherever it was disputed or left to itself.
 pub fn Sea.next_season(self) -> Sea {
   claim result.west == @west and result.east == @east and result.grounds.size == @grounds.size
   claim every i, ground in @grounds { result.grounds[i].at == ground.at }
+  claim every i, ground in @grounds {
+    is_at_peace = @west.claims(ground.at) != @east.claims(ground.at)
+    result.grounds[i].shoal == if is_at_peace { min(ground.shoal + 1, 3) } else { 1 }
+  }
 
   Sea { ..self, grounds: @grounds.map(ground => Ground { ..ground, shoal: @next_shoal(ground) }) }
 }

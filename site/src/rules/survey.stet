@@ -14,6 +14,7 @@ pub type SeaNumber = Int where 1 <= it <= last_sea, "Choose a sea from 1 to 9999
 // Grounds come in opposite pairs, so the sea looks the same from both sides.
 pub fn chart(number: SeaNumber) -> Sea {
   claim result.west == Fleet.starting(:west) and result.east == Fleet.starting(:east)
+  claim every ground in result.grounds { ground.shoal == 1 }
 
   var sea = Sea { west: Fleet.starting(:west), east: Fleet.starting(:east), grounds: [] }
   var points = lottery_tickets()
