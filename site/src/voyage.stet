@@ -14,6 +14,9 @@ pub fn Voyage.game(self) -> Game { Game.replay(@sea, @moves) }
 // Saved moves may have been edited by hand. Any that the rules refused are dropped here, or they
 // would block every move after them.
 pub fn Voyage.with_move(self, move: Move) -> Voyage {
+  claim result.sea == @sea and result.opponent == @opponent
+  claim result.moves == @moves[..@game().turns.size] + [move]
+
   Voyage { ..self, moves: @game().turns.map(turn => turn.move) + [move] }
 }
 
@@ -23,6 +26,10 @@ pub fn Voyage.before_last_move(self) -> Voyage {
 
 // Goes back to just before the last move that a person made, which takes back a rival's reply too.
 pub fn Voyage.taken_back(self) -> Voyage {
+  spec played = @game().turns.size
+  spec undone = if @opponent.rival is not none and played % 2 == 0 { 2 } else { 1 }
+  claim result == Voyage { ..self, moves: @moves[..max(played - undone, 0)] }
+
   turns = @game().turns
   last = turns.find_last_where(turn => turn.side == :west or @opponent.rival is none) else 0
   Voyage { ..self, moves: turns[..last].map(turn => turn.move) }

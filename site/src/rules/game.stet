@@ -79,8 +79,11 @@ pub fn Game.rope(self) -> Int {
 
 pub fn Game.score(self, side: Side) -> Int { @rounds.sum(sea => sea.haul(side)) }
 
+// The sea as the game began.
+pub fn Game.opening(self) -> Sea { @turns.first()?.before else @sea }
+
 // The sea as the game began, and then at the end of each round.
-pub fn Game.ages(self) -> List<Sea> { [@turns.first()?.before else @sea] + @rounds }
+pub fn Game.ages(self) -> List<Sea> { [@opening()] + @rounds }
 
 // The nation that has landed more fish, or none if they're level.
 pub fn Game.leader(self) -> Side? {
@@ -104,6 +107,7 @@ pub fn Game.play(edit self, move: Move) {
       and grid.squared_distance(old @sea.fleet(side).boats[move.boat], move.to) <= 16
       and not old @sea.is_occupied(move.to)
       and moved.rope_needed() <= old @rope() * rope.league)
+  claim succeeds == (old @refusal(move) is none)
   claim if fails { identical(self, old self) }
 
   // One boat moves, and then it's the other nation's turn.
@@ -148,6 +152,11 @@ pub fn Game.play(edit self, move: Move) {
 
 // Plays these moves from the start, and stops at any that the rules refuse.
 pub fn Game.replay(number: SeaNumber, played: [Move]) -> Game {
+  claim result.opening() == survey.chart(number)
+  claim result.turns.size <= played.size
+  claim every i, turn in result.turns { turn.move == played[i] }
+  claim if played.get(result.turns.size) is some(next) { result.refusal(next) is not none }
+
   var game = Game(number)
   for move in played {
     game.play(move) catch _ { break }
