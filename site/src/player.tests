@@ -25,6 +25,23 @@ pub fn open_game() -> BrowserTab {
   tab
 }
 
+// Opens a game from the text that the page has always saved. Each move is a boat's number and where
+// it goes, as in "1E2".
+pub fn open_saved(opponent: Str, moves: Str, sea: Int = 1) -> BrowserTab {
+  saved = moves.words().list().map(move => {
+    y = (move[2..].to_int() else panic("no such row")) - 1
+    "\{\"boat\": {Int(move[0]) - 49}, \"to\": \{\"x\": {Int(move[1]) - 65}, \"y\": {y}}}"
+  })
+
+  tab = open_first_visit()
+  tab.store(
+    :local,
+    "voyage",
+    "\{\"sea\": {sea}, \"opponent\": \"{opponent}\", \"moves\": [{saved.join(", ")}]}",
+  )
+  tab
+}
+
 // The pixel for a point such as "C4", worked out apart from the page's own layout.
 pub fn pixel(tab: BrowserTab, target: Str, name: Str) -> (F64, F64) {
   scale = tab.bounding_box(target).width / 860.0

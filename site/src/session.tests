@@ -1,5 +1,7 @@
 import test_tabs { css, open_tab, wait }
-import ./player { click_on, figures, guidance, open_first_visit, open_game, row, start_game }
+import ./player {
+  click_on, figures, guidance, open_first_visit, open_game, open_saved, row, start_game,
+}
 
 with test_tabs
 
@@ -78,6 +80,15 @@ test "with the game open in two tabs, the rival replies once" {
   }
 
   expect figures(tab, ".score") == figures(other, ".score")
+}
+
+// The score comes from a separate model of the rules.
+test "a game that was saved on the last sea still ends with the same score" {
+  set_time_limit(2m)
+  moves = "1E2 3I2 3E8 2M2 2B7 1J8 3E10 3H2 2B8 3G2 2A10 2M1 "
+    + "2A9 3F2 2A10 1K5 3G10 3C2 3H10 2M2 3I10 1J8 1D4 2M1"
+  tab = open_saved("empire", moves, sea: 9999)
+  expect tab.texts(css(".verdict")) == ["The Empire of Skiff prevails, by 247 fish to 217."]
 }
 
 test "random clicks, keys and reloads never break the page" {

@@ -1,28 +1,13 @@
 // The figures in these tests come from a separate model of the rules, which shares no code with
 // them.
 import test_tabs { BrowserTab, becomes_true, css, wait }
-import ../player { color_near, open_first_visit, owner, row }
+import ../player { color_near, open_saved, owner, row }
 
 with test_tabs
 
-// These were played on sea 1. Each move is a boat's number and where it goes.
+// These were played on sea 1.
 const eleven_rounds =
   "1E2 1I10 3F6 3H6 2A4 2M8 3I6 3F6 3J4 3E5 1G1 2M9 " + "3I7 1G11 2A3 3G3 3G9 3E5 3J8 3D4 1I1 1E11"
-
-fn open_saved(opponent: Str, moves: Str) -> BrowserTab {
-  saved = moves.words().list().map(move => {
-    y = (move[2..].to_int() else panic("no such row")) - 1
-    "\{\"boat\": {Int(move[0]) - 49}, \"to\": \{\"x\": {Int(move[1]) - 65}, \"y\": {y}}}"
-  })
-
-  tab = open_first_visit()
-  tab.store(
-    :local,
-    "voyage",
-    "\{\"sea\": 1, \"opponent\": \"{opponent}\", \"moves\": [{saved.join(", ")}]}",
-  )
-  tab
-}
 
 fn open_atlas() -> BrowserTab { open_saved("duchy", "{eleven_rounds} 3I9 3G5") }
 
