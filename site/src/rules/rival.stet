@@ -4,6 +4,7 @@ import ./fleet { Move, Side }
 import ./game { Game, rope_in_round, round_count }
 import ./grid { squared_distance }
 import ./moves { legal_moves, refusal }
+import ./rating { is_best_value, is_rating, value }
 import ./sea { Sea }
 
 // What a landed fish is worth to a rival.
@@ -20,9 +21,18 @@ pub table Rival | spite: Int | sloth: Int | horizon: Horizon | plans_ahead: Bool
 // No rival thinks that disputed water is as good as its own, and every one likes to spoil yours.
 claim every rival: Rival { 0 < rival.spite < landed_worth }
 
+// The README gives these shares, which are in tenths.
+claim every rival: Rival { 6 <= rival.spite <= 9 }
+
 pub data Plan { move: Move, worth: Int }
 
 fn Rival.worth_of(self, sea: Sea, side: Side, round: Int) -> Int {
+  proved require 1 <= round <= round_count
+  claim result == value(self, sea, side, round)
+
+  // In the last round, it counts just the fish that this haul would land or spoil.
+  claim round < 12 or result == 10 * sea.haul(side) + @spite * sea.fish(:disputed)
+
   hauls_left = round_count + 1 - round
   found = appraise(sea, side, hauls_left.clamp(1, @horizon))
   landed_worth * found.profit() + @spite * found.disputed
@@ -31,11 +41,17 @@ fn Rival.worth_of(self, sea: Sea, side: Side, round: Int) -> Int {
 // A long wedge needs rope, which another boat may have to give up first. Such a move looks poor
 // until the one after it is counted too.
 fn Rival.best_sequel(self, sea: Sea, side: Side, round: Int) -> Int {
+  proved require 1 <= round <= round_count
+  claim is_best_value(self, sea, side, round, result)
+
   sequels = legal_moves(sea, side, rope_in_round(round))
   sequels.map(move => @worth_of(sea.after(side, move), side, round)).max() else 0
 }
 
 fn Rival.rate(self, sea: Sea, side: Side, round: Int, move: Move) -> Int {
+  proved require 1 <= round <= round_count
+  claim is_rating(self, sea, side, round, move, result)
+
   moved = sea.after(side, move)
   effort = @sloth * squared_distance(sea.fleet(side).boats[move.boat], move.to)
   worth = @worth_of(moved, side, round) - effort
@@ -46,6 +62,7 @@ fn Rival.rate(self, sea: Sea, side: Side, round: Int, move: Move) -> Int {
 // Every legal move, with the best first. Of two that are worth the same, the one that leaves more
 // rope to spare comes first, which keeps a wedge thin.
 fn Rival.rank(self, sea: Sea, side: Side, round: Int) -> List<Plan> {
+  proved require 1 <= round <= round_count
   claim every plan in result { refusal(sea, side, plan.move, rope_in_round(round)) is none }
   claim result.size == legal_moves(sea, side, rope_in_round(round)).size
   claim every plan in result { plan.worth == @rate(sea, side, round, plan.move) }
@@ -61,6 +78,9 @@ fn Rival.rank(self, sea: Sea, side: Side, round: Int) -> List<Plan> {
 // The moves that this rival would consider now, with its choice first.
 pub fn Rival.plans(self, game: Game) -> List<Plan> {
   claim every plan in result { game.refusal(plan.move) is none }
+  claim every plan in result {
+    is_rating(self, game.sea, game.to_move(), game.round(), plan.move, plan.worth)
+  }
 
   if game.is_over() { return [] }
   @rank(game.sea, game.to_move(), game.round())

@@ -37,6 +37,24 @@ test "the empire prepares a wedge that takes two moves" {
   expect after_choice(:empire, first, 7).haul(:west) == 0
 }
 
+// The east holds K6 and its one fish. A row of one league keeps it so.
+fn rating_at_home(rival: Rival, round: Int) -> Int {
+  rival.rate(standoff([ground_at("K6")]), :east, round, Move { boat: 2, to: at("M6") })
+}
+
+// The ground would give 1, 2 and 3 fish. The Empire adds the next round's outlook, which is 2, 3
+// and 3 since the shoal will have grown, and nobody counts a haul after the twelfth round.
+test rating_at_home {
+  :duchy, 1         => 9   // 10 - 1
+  :duchy, 12        => 9   // 10 - 1
+  :principality, 11 => 30  // 10 + 20
+  :principality, 12 => 10
+  :empire, 9        => 140  // (10 + 20 + 30) + (20 + 30 + 30)
+  :empire, 10       => 110  // (10 + 20 + 30) + (20 + 30)
+  :empire, 11       => 50   // (10 + 20) + 20
+  :empire, 12       => 10
+}
+
 fn duel(number: SeaNumber, west: Rival, east: Rival) -> Game {
   var game = Game(number)
   while not game.is_over() {
