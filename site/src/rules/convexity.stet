@@ -4,7 +4,7 @@ import ./grid { Point, cross, dot }
 import ./rope { encloses, fans_out_from }
 
 // How far the post is beyond a line through `eye` that faces in the direction (east, south).
-spec fn beyond(eye: Point, east: Int, south: Int, post: Point) -> Int {
+pub spec fn beyond(eye: Point, east: Int, south: Int, post: Point) -> Int {
   east * (post.x - eye.x) + south * (post.y - eye.y)
 }
 

@@ -1,5 +1,6 @@
 // A nation: three rowboats, a buoy, and the rope around them.
 import json { Json }
+import ./border
 import ./grid { Point }
 import ./rope
 
@@ -46,7 +47,12 @@ pub fn Fleet.claims(self, point: Point) -> Bool {
 
 pub fn Fleet.border(self) -> List<Point> { rope.corners(@vessels()) }
 
-pub fn Fleet.rope_needed(self) -> Int { rope.length(@vessels()) }
+pub fn Fleet.rope_needed(self) -> Int {
+  // This is the border of the very waters that `claims` scores.
+  claim result == border.perimeter([@buoy, @boats[0], @boats[1], @boats[2]])
+
+  rope.length(@vessels())
+}
 
 pub fn Fleet.area(self) -> F64 { rope.area(@vessels()) }
 

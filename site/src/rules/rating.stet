@@ -61,12 +61,19 @@ pub spec fn is_rating(
 
 // Of two seas in which a nation encloses the same grounds, a rival values the one with more of them
 // in dispute lower. So it never takes disputed water for its own.
-pub proof fn a_dispute_lowers_the_value(rival: Rival, calm: Sea, contested: Sea, side: Side, round: Int) {
+pub proof fn a_dispute_lowers_the_value(
+  rival: Rival,
+  calm: Sea,
+  contested: Sea,
+  side: Side,
+  round: Int,
+) {
   require 1 <= round <= 12 and contested.grounds == calm.grounds
   require every ground in calm.grounds {
     contested.status(ground.at) == calm.status(ground.at)
       or (calm.status(ground.at) == :held(side) and contested.status(ground.at) == :disputed)
   }
+
   require any ground in calm.grounds { contested.status(ground.at) != calm.status(ground.at) }
   claim value(rival, contested, side, round) < value(rival, calm, side, round)
 }

@@ -1,4 +1,5 @@
 // The shape that a rope makes when it's pulled tight around some posts: their convex hull.
+import ./border
 import ./grid { Point, cross, dot, squared_distance }
 
 // Rope is measured in millionths of a league.
@@ -23,7 +24,7 @@ pub fn fans_out_from(first: Point, posts: [Point], eye: Point) -> Bool {
 
 // The rope runs straight from one post to another if it leaves no post outside. When all the posts
 // are in line, it runs out to the far end and back again.
-fn is_stretch(posts: [Point], from: Point, to: Point) -> Bool {
+pub fn is_stretch(posts: [Point], from: Point, to: Point) -> Bool {
   from != to and posts.all(post => {
     side = cross(from, to, post)
     side > 0 or (side == 0 and dot(post, from, to) <= 0)
@@ -32,9 +33,19 @@ fn is_stretch(posts: [Point], from: Point, to: Point) -> Bool {
 
 // The rope's straight pieces, in no particular order. No two posts may be on the same point.
 pub fn stretches(posts: [Point]) -> List<Stretch> {
+  claim result.sum(piece => piece.length()) == border.perimeter(posts)
+
   var found = List<Stretch>()
-  for from in posts {
-    for to in posts {
+  for i, from in posts {
+    invariant found.sum(piece => piece.length())
+      == posts[..i].sum(start => posts.sum(to => border.side_length(posts, start, to)))
+
+    spec earlier = found.sum(piece => piece.length())
+    for j, to in posts {
+      invariant found.sum(piece => piece.length())
+        == earlier + posts[..j].sum(end => border.side_length(posts, from, end))
+
+      proof border.the_stretches_are_the_sides(posts, from, to)
       if is_stretch(posts, from, to) { found.push(Stretch { from, to }) }
     }
   }
@@ -56,8 +67,10 @@ pub fn corners(posts: [Point]) -> List<Point> {
 }
 
 // This is rounded up, so that a rope that is found long enough really is.
-fn Stretch.length(self) -> Int {
-  spec exact_square = squared_distance(@from, @to) * league * league
+pub fn Stretch.length(self) -> Int {
+  spec across = (@to.x - @from.x) * league
+  spec down = (@to.y - @from.y) * league
+  spec exact_square = across * across + down * down
   claim result >= 0 and result * result >= exact_square
   claim result == 0 or (result - 1) * (result - 1) < exact_square
 
@@ -67,7 +80,11 @@ fn Stretch.length(self) -> Int {
 }
 
 // How much rope it takes to go around the posts.
-pub fn length(posts: [Point]) -> Int { stretches(posts).sum(piece => piece.length()) }
+pub fn length(posts: [Point]) -> Int {
+  claim result == border.perimeter(posts)
+
+  stretches(posts).sum(piece => piece.length())
+}
 
 // The area inside the rope, in square leagues.
 pub fn area(posts: [Point]) -> F64 {
