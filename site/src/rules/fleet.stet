@@ -50,6 +50,7 @@ pub fn Fleet.border(self) -> List<Point> { rope.corners(@vessels()) }
 pub fn Fleet.rope_needed(self) -> Int {
   // This is the border of the very waters that `claims` scores.
   claim result == border.perimeter([@buoy, @boats[0], @boats[1], @boats[2]])
+  claim never panics
 
   rope.length(@vessels())
 }

@@ -59,6 +59,11 @@ pub spec fn is_rating(
   }
 }
 
+// Moves that are rated the same are told apart by this.
+pub spec fn rope_after(sea: Sea, side: Side, move: Move) -> Int {
+  sea.fleet(side).after(move).rope_needed()
+}
+
 // Of two seas in which a nation encloses the same grounds, a rival values the one with more of them
 // in dispute lower. So it never takes disputed water for its own.
 pub proof fn a_dispute_lowers_the_value(

@@ -4,7 +4,7 @@ import ./fleet { Move, Side }
 import ./game { Game, rope_in_round, round_count }
 import ./grid { squared_distance }
 import ./moves { legal_moves, refusal }
-import ./rating { is_best_value, is_rating, value }
+import ./rating { is_best_value, is_rating, rope_after, value }
 import ./sea { Sea }
 
 // What a landed fish is worth to a rival.
@@ -67,11 +67,26 @@ fn Rival.rank(self, sea: Sea, side: Side, round: Int) -> List<Plan> {
   claim result.size == legal_moves(sea, side, rope_in_round(round)).size
   claim every plan in result { plan.worth == @rate(sea, side, round, plan.move) }
   claim every plan in result { plan.worth <= result[0].worth }
+  claim every move: Move {
+    refusal(sea, side, move, rope_in_round(round)) is not none
+      or any plan in result { plan.move == move }
+  }
 
-  var plans = legal_moves(sea, side, rope_in_round(round))
-    .map(move => Plan { move, worth: @rate(sea, side, round, move) })
-  plans.sort_by(plan => sea.fleet(side).after(plan.move).rope_needed())
-  plans.sort_by(plan => -plan.worth)
+  claim every plan in result {
+    plan.worth < result[0].worth
+      or rope_after(sea, side, result[0].move) <= rope_after(sea, side, plan.move)
+  }
+
+  legal = legal_moves(sea, side, rope_in_round(round))
+  var plans = legal.map(move => Plan { move, worth: @rate(sea, side, round, move) })
+  spec unsorted = plans
+  prove every i, move in legal { unsorted[i].move == move }
+  plans.sort_by(plan => (-plan.worth, sea.fleet(side).after(plan.move).rope_needed()))
+  prove every i in 0..legal.size { plans.has(unsorted[i]) }
+  prove every move in legal {
+    any plan in plans { plan.move == move }
+  }
+
   plans
 }
 
@@ -80,6 +95,16 @@ pub fn Rival.plans(self, game: Game) -> List<Plan> {
   claim every plan in result { game.refusal(plan.move) is none }
   claim every plan in result {
     is_rating(self, game.sea, game.to_move(), game.round(), plan.move, plan.worth)
+  }
+
+  // No legal move is overlooked, and none is better than the first, or as good for less rope.
+  claim every move: Move {
+    game.refusal(move) is not none or any plan in result { plan.move == move }
+  }
+
+  claim every plan in result {
+    (plan.worth, -rope_after(game.sea, game.to_move(), plan.move))
+      <= (result[0].worth, -rope_after(game.sea, game.to_move(), result[0].move))
   }
 
   if game.is_over() { return [] }

@@ -31,6 +31,14 @@ test "it drives a thin wedge into a rich ground, though that earns it nothing" {
   expect chosen.east.area() <= 5.0
 }
 
+// The boat at H6 spoils E6 from there or from D6, and the search comes to D6 first.
+test "of two wedges that spoil the same fish, it drives the one that takes less rope" {
+  sea = Sea { ..standoff([ground_at("E6", shoal: 3)]), east: fleet_at("K6", "H6", "L7", "L5") }
+  plans = each(Rival.principality, Rival.empire).rank(sea, :east, 12)
+  expect plans[..2].map(plan => plan.move.to.name()) == ["E6", "D6"]
+  expect plans[0].worth == plans[1].worth
+}
+
 test "the empire prepares a wedge that takes two moves" {
   first = after_choice(:empire, standoff([ground_at("C5", shoal: 3)]), 6)
   expect first.haul(:west) == 3
@@ -72,4 +80,23 @@ test "each rival beats the one below it over three seas, and contests its ground
   expect games.sum(game => game.score(:east) - game.score(:west)) > 0
   expect games.all(game => game.rounds.any(sea => sea.fish(:disputed) > 0))
   expect stronger.plans(games[0]).is_empty()
+}
+
+fn record_of(game: Game) -> Text {
+  game.turns.map(turn => "{turn.move.boat + 1}{turn.move.to.name()}").join(" ")
+}
+
+// These come from a separate model of the rivals, which shares no code with them. They fix each
+// rival's spite, sloth and horizon, which the claims take as given.
+test "each rival plays a whole game as the model does, from either side" {
+  set_time_limit(2m)
+  expect record_of(duel(42, :duchy, :principality))
+    == "3F10 3H2 1F5 1H6 1G5 1G7 2B6 2K5 1H4 1E9 1I3 1C7 "
+      + "1J4 1E9 3G11 1E11 1I3 1B9 1J4 1E11 1J2 1B11 1K2 1A9"
+  expect record_of(duel(9999, :principality, :empire))
+    == "1E2 3I2 3E8 2M2 2B7 1J8 3E10 3H2 2B8 3G2 2A10 2M1 "
+      + "2A9 3F2 2A10 1K5 3G10 3C2 3H10 2M2 3I10 1J8 1D4 2M1"
+  expect record_of(duel(1, :empire, :duchy))
+    == "1E2 1I10 3F6 3J4 3H6 3I3 2C5 2L6 3J8 3F4 1I2 3E5 "
+      + "3H10 3D4 2D2 2L4 2D1 3E2 2C3 3D4 3I11 2M4 1I1 3E2"
 }

@@ -34,16 +34,21 @@ pub fn is_stretch(posts: [Point], from: Point, to: Point) -> Bool {
 // The rope's straight pieces, in no particular order. No two posts may be on the same point.
 pub fn stretches(posts: [Point]) -> List<Stretch> {
   claim result.sum(piece => piece.length()) == border.perimeter(posts)
+  claim result.size <= posts.size * posts.size
 
   var found = List<Stretch>()
   for i, from in posts {
     invariant found.sum(piece => piece.length())
       == posts[..i].sum(start => posts.sum(to => border.side_length(posts, start, to)))
 
+    invariant found.size <= i * posts.size
+
     spec earlier = found.sum(piece => piece.length())
     for j, to in posts {
       invariant found.sum(piece => piece.length())
         == earlier + posts[..j].sum(end => border.side_length(posts, from, end))
+
+      invariant found.size <= i * posts.size + j
 
       proof border.the_stretches_are_the_sides(posts, from, to)
       if is_stretch(posts, from, to) { found.push(Stretch { from, to }) }
