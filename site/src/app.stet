@@ -11,6 +11,10 @@ import ./views/new_game { NewGame }
 import ./views/rules
 import ./views/scoreboard { Scoreboard }
 
+// A move is only made by a player at the helm, or by `reply`, which claims that it's the rival's
+// best.
+claim never uses session.play except [helm.confirm, session.reply]
+
 view Page() {
   var listener = shortcuts.Listener()
 

@@ -1,7 +1,8 @@
 // The game that's being played. It's saved after every move, and is the same in every tab.
 import storage
 import ./rules/fleet { Move }
-import ./rules/rival { Plan }
+import ./rules/game { Game }
+import ./rules/rival { Rival }
 import ./rules/sea { Sea }
 import ./rules/survey { SeaNumber }
 import ./voyage { Voyage }
@@ -92,7 +93,15 @@ task play_rival {
 
   // A hidden tab gets no frames, so it leaves the reply to the tab that's being played in.
   _ = await Window.next_frame()
-  shortlist = best_for_each_boat(rival.plans(@game))
+  await reply(rival, @game)
+}
+
+// Sketches the rival's best move with each boat, and plays the best of all.
+fn reply(rival: Rival, position: Game) {
+  claim before play(move) { rival.plans(position).first()?.move == move }
+  claim play.calls.size == 1
+
+  shortlist = rival.shortlist(position)
   for move in reverse shortlist {
     @pondered = move
     await sleep(300ms)
@@ -100,13 +109,4 @@ task play_rival {
 
   @pondered = none
   play(shortlist.first() else panic("a nation always has a move"))
-}
-
-fn best_for_each_boat(plans: [Plan]) -> List<Move> {
-  var best = List<Move>()
-  for plan in plans {
-    if best.all(move => move.boat != plan.move.boat) { best.push(plan.move) }
-  }
-
-  best
 }

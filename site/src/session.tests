@@ -17,6 +17,23 @@ test "the rival replies by itself, and its boats can't be moved meanwhile" {
   expect figures(tab, ".score")[0] == "3 fish landed"
 }
 
+// The replies come from a separate model of the rivals. No two of them agree in this position.
+test "each opponent replies with its own best move, and a friend's boats are left alone" {
+  set_time_limit(2m)
+  (against, boats) = each(
+    ("duchy", "The Duchy has boats at I10, L6, I3,"),
+    ("principality", "The Principality has boats at I10, M6, G5,"),
+    ("empire", "The Empire has boats at I10, M8, I3,"),
+    ("kingdom", "The Kingdom has boats at I10, M6, I3,"),
+  )
+
+  tab = open_saved(against, "1E2 1I10 3F6 3J4 3H6 3I3")
+  row(tab, "A6", "C5")
+  wait(3s)
+  expect tab.has_text(css("#positions"), "The Republic has boats at E2, C5, H6,")
+  expect tab.has_text(css("#positions"), boats)
+}
+
 test "a reload while the rival thinks doesn't stall the game" {
   tab = open_first_visit()
   row(tab, "C4", "E2")

@@ -110,3 +110,15 @@ pub fn Rival.plans(self, game: Game) -> List<Plan> {
   if game.is_over() { return [] }
   @rank(game.sea, game.to_move(), game.round())
 }
+
+// Its best move with each boat that can be rowed, with its choice first.
+pub fn Rival.shortlist(self, game: Game) -> List<Move> {
+  claim result.first() == @plans(game).first()?.move
+
+  var best = List<Move>()
+  for plan in @plans(game) {
+    if best.all(move => move.boat != plan.move.boat) { best.push(plan.move) }
+  }
+
+  best
+}

@@ -100,3 +100,12 @@ test "each rival plays a whole game as the model does, from either side" {
     == "1E2 1I10 3F6 3J4 3H6 3I3 2C5 2L6 3J8 3F4 1I2 3E5 "
       + "3H10 3D4 2D2 2L4 2D1 3E2 2C3 3D4 3I11 2M4 1I1 3E2"
 }
+
+test "a shortlist has each boat's best move, in the order of their ratings" {
+  game = Game(each(SeaNumber(1), SeaNumber(42)))
+  rival = each(Rival.duchy, Rival.principality, Rival.empire)
+  moves = rival.plans(game).map(plan => plan.move)
+  firsts = [0, 1, 2].filter_map(boat => moves.find_where(move => move.boat == boat))
+  expect rival.shortlist(game) == firsts.sorted().map(i => moves[i])
+  expect firsts.size == 3
+}

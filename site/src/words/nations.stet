@@ -11,6 +11,11 @@ pub table Opponent | style: Str     | realm: Str | rival: Rival? {
   kingdom          | "Kingdom"      | "Coracle"  | none
 }
 
+// Each opponent plays as the rival of its own name, and the page never plays for a friend.
+claim every opponent: Opponent {
+  if opponent.rival is some(rival) { rival.name == opponent.name } else { opponent == :kingdom }
+}
+
 pub Opponent is Json
 
 // The name that goes after "the" in a sentence, such as "Duchy".
