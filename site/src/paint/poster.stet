@@ -17,6 +17,15 @@ const width = 2.0 * edge + F64(plates_across) * column_width
 const height = plates_top + 3.0 * row_height + edge
 
 pub fn draw(game: Game, opponent: Opponent) -> HTMLCanvasElement? {
+  claim result is none or write(text: history.verdict(game, opponent)) called
+  claim result is none or plates.paint_round.calls.size == game.rounds.size
+  claim before plates.paint_round(_, start, end) {
+    round = plates.paint_round.calls.size
+    round < game.rounds.size and start == game.turns[2 * round].before and end == game.rounds[round]
+  }
+
+  claim before plates.paint_ages(_, seas, _) { seas == game.ages() }
+
   canvas = document.create_element("canvas")
   canvas.width = width
   canvas.height = height

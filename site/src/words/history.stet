@@ -13,6 +13,13 @@ const numerals: List<Text> = [
 pub data Plate { key numeral: Text, title: Text, caption: Text, before: Sea, sea: Sea }
 
 pub fn plates(game: Game, opponent: Opponent) -> List<Plate> {
+  claim result.size == game.turns.size / 2
+  claim every i, plate in result {
+    plate.numeral == numerals[i]
+      and plate.before == game.turns[2 * i].before
+      and plate.sea == game.rounds[i]
+  }
+
   var found = List<Plate>()
   for round, sea in game.rounds {
     (west, east) = (game.turns[2 * round], game.turns[2 * round + 1])
@@ -84,6 +91,14 @@ const manners: List<Text> = [
 ]
 
 pub fn verdict(game: Game, opponent: Opponent) -> Text {
+  claim every side: Side {
+    (won, lost) = (game.score(side), game.score(side.other()))
+    won <= lost or result == "The {opponent.full_name(side)} prevails, by {won} fish to {lost}."
+  }
+
+  claim game.score(:west) != game.score(:east)
+    or result == "Each nation lands {game.score(:east)} fish, and both declare victory."
+
   winner = game.leader()
     else return "Each nation lands {game.score(:west)} fish, and both declare victory."
 
