@@ -1,7 +1,8 @@
 // The figures in these tests come from a separate model of the rules, which shares no code with
 // them.
-import test_tabs { BrowserTab, becomes_true, css, wait }
+import test_tabs { BrowserTab, TestColor, TestFile, becomes_true, css, wait }
 import ../player { color_near, open_saved, owner, row }
+import ./png { Picture }
 
 with test_tabs
 
@@ -84,14 +85,96 @@ test "the table has each round's hauls, disputes and areas" {
   expect cells[66..] == ["12", "23", "16", "7", "35.0", "25.0"]
 }
 
+// The list of downloads has those of earlier tabs too.
+fn save_picture(tab: BrowserTab) -> TestFile {
+  earlier = tab.downloads().size
+  tab.click("Save as a picture")
+  expect becomes_true(10s, () => tab.downloads().size == earlier + 1)
+  tab.downloads()[earlier]
+}
+
 test "the atlas can be saved as a picture" {
   set_time_limit(2m)
-  tab = open_atlas()
-  tab.click("Save as a picture")
-  expect becomes_true(10s, () => tab.downloads().size == 1)
-  file = tab.downloads()[0]
+  file = save_picture(open_atlas())
   expect file.name == "rowboat-atlas.png" and file.body[1..].starts_with("PNG")
   expect (file.body.be32(16), file.body.be32(20)) == (some(2146), some(2433))
+}
+
+// Finds the red boats and then the blue ones on one map of the picture, by looking for a hull at
+// every point of the grid. The map's top left corner is at (left, top).
+fn boats_on(picture: Picture, left: F64, top: F64, scale: F64) -> Text {
+  red = TestColor { r: 190, g: 52, b: 36, a: 255 }
+  blue = TestColor { r: 38, g: 62, b: 150, a: 255 }
+  fleets = [(red, 1), (blue, -1)].map(((paint, heading)) => {
+    var found = List<Text>()
+    for column in 0..13 {
+      for line in 0..11 {
+        is_hull = [(18 * heading, 1), (-heading, 8)].all(((dx, dy)) => {
+          x = left + scale * F64(70 + 60 * column + dx)
+          y = top + scale * F64(70 + 60 * line + dy)
+          picture.color_at(
+            x.to_int() else panic("not a number"),
+            y.to_int() else panic("not a number"),
+          ) == paint
+        })
+
+        if is_hull { found.push("{Char(u8(65 + column))}{line + 1}") }
+      }
+    }
+
+    found.join(" ")
+  })
+
+  fleets.join(" / ")
+}
+
+test "the picture has the twelve rounds in order, and the last borders on its large map" {
+  set_time_limit(3m)
+  picture = Picture(save_picture(open_atlas()).body, 2433)
+  plates = List.filled_by(
+    12,
+    i => boats_on(picture, 80.0 + 501.6 * F64(i % 4), 850.0 + 504.4 * F64(i / 4), 0.56),
+  )
+  expect plates == [
+    "A6 C8 E2 / I10 K4 M6",
+    "A6 E2 F6 / H6 I10 M6",
+    "A4 E2 F6 / H6 I10 M8",
+    "A4 E2 I6 / F6 I10 M8",
+    "A4 E2 J4 / E5 I10 M8",
+    "A4 G1 J4 / E5 I10 M9",
+    "A4 G1 I7 / E5 G11 M9",
+    "A3 G1 I7 / G3 G11 M9",
+    "A3 G1 G9 / E5 G11 M9",
+    "A3 G1 J8 / D4 G11 M9",
+    "A3 I1 J8 / D4 E11 M9",
+    "A3 I1 I9 / E11 G5 M9",
+  ]
+  expect boats_on(picture, 1216.4, 70.0, 1.0) == "A3 I1 I9 / E11 G5 M9"
+}
+
+// The dark pixels of the line on which the picture names the winner.
+fn verdict_ink(opponent: Str, last_round: Str) -> List<(Int, Int)> {
+  tab = open_saved(opponent, "{eleven_rounds} {last_round}")
+  picture = Picture(save_picture(tab).body, 650)
+  tab.close()
+  var dark = List<(Int, Int)>()
+  for y in 590..650 {
+    for x in 60..1200 {
+      if picture.color_at(x, y).r < 128 { dark.push((x, y)) }
+    }
+  }
+
+  dark
+}
+
+// A test can't read letters, whose shapes depend on the machine's fonts. But the verdict names only
+// the winner, so it changes with the opponent's name just when the east has won.
+test "the picture names the nation that won" {
+  set_time_limit(3m)
+  (last_round, has_east_won) = each(("3I9 3G5", false), ("2D5 3G5", true))
+  against_duchy = verdict_ink("duchy", last_round)
+  expect against_duchy.size > 1000
+  expect (verdict_ink("empire", last_round) != against_duchy) == has_east_won
 }
 
 test "the rival's last reply brings the atlas too" {
