@@ -1,6 +1,7 @@
 // Proves that the rope which is measured is the border of the waters that score. A side is defined
 // here by the enclosed points alone, and not by how the rope's code finds it. Nothing here runs.
 import ./convexity { beyond, no_line_parts_a_point_inside }
+import ./fleet { Fleet, Side }
 import ./grid { Point, cross, dot }
 import ./rope { Stretch, encloses, is_stretch }
 
@@ -133,5 +134,32 @@ proof fn a_side_ends_at_posts(posts: [Point], from: Point, to: Point) {
     }
 
     tilting_shuts_out(posts, from, to, to, -1)
+  }
+}
+
+pub proof fn the_starting_fleets_fit(side: Side) {
+  claim perimeter(Fleet.starting(side).vessels()) <= 16 * rope.league
+
+  one_side_leaves(side, 0)
+  one_side_leaves(side, 1)
+  one_side_leaves(side, 2)
+  one_side_leaves(side, 3)
+}
+
+// A starting fleet is a diamond, so one short side leaves each vessel.
+proof fn one_side_leaves(side: Side, from: Int) {
+  require 0 <= from < 4
+
+  spec posts = Fleet.starting(side).vessels()
+  claim posts.sum(to => side_length(posts, posts[from], to)) <= 4 * rope.league
+
+  prove every to in 0..4 {
+    side_length(posts, posts[from], posts[to])
+      <= if from == (to + 1) % 4 { 4 * rope.league } else { 0 }
+  } by {
+    the_stretches_are_the_sides(posts, posts[from], posts[to])
+    cases side
+    cases from
+    cases to
   }
 }

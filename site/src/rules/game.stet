@@ -1,5 +1,6 @@
 // A game of twelve rounds. In each, the west moves a boat, the east moves a boat, and then both
 // haul in their nets.
+import ./border
 import ./fleet { Fleet, Move, Side }
 import ./grid
 import ./moves { Refusal }
@@ -55,17 +56,19 @@ pub fn Game.new(number: SeaNumber) -> Game {
   claim result.sea == survey.chart(number) and result.turns.is_empty()
 
   sea = survey.chart(number)
-  if max(sea.west.rope_needed(), sea.east.rope_needed()) > rope_in_round(1) * rope.league {
-    panic("the first rope doesn't go around the starting fleets")
-  }
-
+  proof border.the_starting_fleets_fit(:west)
+  proof border.the_starting_fleets_fit(:east)
   Game { sea, turns: [], rounds: [] }
 }
 
 pub fn Game.is_over(self) -> Bool { @rounds.size == round_count }
 
 // The round that's being played, counting from 1, or the last one once the game is over.
-pub fn Game.round(self) -> Int { min(@rounds.size + 1, round_count) }
+pub fn Game.round(self) -> Int {
+  claim result == if @turns.size == 24 { 12 } else { @turns.size / 2 + 1 }
+
+  min(@rounds.size + 1, round_count)
+}
 
 pub fn Game.to_move(self) -> Side {
   if @turns.size % 2 == 0 { :west } else { :east }

@@ -18,6 +18,12 @@ pub fn Sea.fleet(self, side: Side) -> Fleet {
 }
 
 pub fn Sea.is_occupied(self, point: Point) -> Bool {
+  claim result
+    == (point == @west.buoy
+      or @west.boats.has(point)
+      or point == @east.buoy
+      or @east.boats.has(point))
+
   @west.vessels().has(point) or @east.vessels().has(point)
 }
 
