@@ -32,8 +32,6 @@ pub proof fn the_stretches_are_the_sides(posts: [Point], from: Point, to: Point)
   claim is_side(posts, from, to)
     == (posts.has(from) and posts.has(to) and is_stretch(posts, from, to))
 
-  prove every post in posts { encloses(posts, post) } by { a_post_is_enclosed(posts, post) }
-
   if posts.has(from) and posts.has(to) and is_stretch(posts, from, to) {
     prove every point: Point { not encloses(posts, point) or is_within(from, to, point) } by {
       if not is_within(from, to, point) { a_stretch_shuts_out(posts, from, to, point) }
@@ -43,12 +41,8 @@ pub proof fn the_stretches_are_the_sides(posts: [Point], from: Point, to: Point)
   if is_side(posts, from, to) { a_side_ends_at_posts(posts, from, to) }
 }
 
-proof fn a_post_is_enclosed(posts: [Point], post: Point) {
-  require posts.has(post)
-  claim encloses(posts, post)
-}
-
-// How far a point is along the line from one end to the other, times the distance between them.
+// `dot(from, to, point)` is how far the point is along the line, times the distance between the
+// ends.
 proof fn between_the_ends(from: Point, to: Point, point: Point) {
   require from != to and cross(from, to, point) == 0
   claim (dot(point, from, to) <= 0) == (0 <= dot(from, to, point) <= dot(from, to, to))
@@ -56,11 +50,8 @@ proof fn between_the_ends(from: Point, to: Point, point: Point) {
   claim (dot(from, to, point) == dot(from, to, to)) == (point == to)
 
   (along, whole) = (dot(from, to, point), dot(from, to, to))
-  prove whole > 0
-  prove whole * (point.x - from.x)
-    == along * (to.x - from.x) - cross(from, to, point) * (to.y - from.y)
-  prove whole * (point.y - from.y)
-    == along * (to.y - from.y) + cross(from, to, point) * (to.x - from.x)
+
+  // This holds for any three points, and here the cross product is zero.
   prove whole * dot(point, from, to)
     == along * (along - whole) + cross(from, to, point) * cross(from, to, point)
   signs_agree(whole, along, dot(point, from, to))
@@ -88,8 +79,10 @@ proof fn tilting_shuts_out(posts: [Point], from: Point, to: Point, eye: Point, t
 
   (x, y) = (to.x - from.x, to.y - from.y)
   (east, south) = (tilt * x - 1000 * y, tilt * y + 1000 * x)
-  prove every post in posts { beyond(eye, east, south, post) > 0 } by {
-    prove beyond(eye, east, south, post)
+
+  // The cross products count a thousand times as much as the dot products.
+  prove every post in posts {
+    beyond(eye, east, south, post)
       == 1000 * (cross(from, to, post) - cross(from, to, eye))
         + tilt * (dot(from, to, post) - dot(from, to, eye))
   }
@@ -103,8 +96,6 @@ proof fn a_stretch_shuts_out(posts: [Point], from: Point, to: Point, eye: Point)
 
   prove every post in posts {
     cross(from, to, post) != 0 or 0 <= dot(from, to, post) <= dot(from, to, to)
-  } by {
-    if cross(from, to, post) == 0 { between_the_ends(from, to, post) }
   }
 
   if cross(from, to, eye) == 0 { between_the_ends(from, to, eye) }
@@ -116,25 +107,9 @@ proof fn a_side_ends_at_posts(posts: [Point], from: Point, to: Point) {
   claim posts.has(from) or not encloses(posts, from)
   claim posts.has(to) or not encloses(posts, to)
 
-  prove cross(from, to, from) == 0 and cross(from, to, to) == 0 and dot(from, to, from) == 0
+  if not posts.has(from) { tilting_shuts_out(posts, from, to, from, 1) }
 
-  if not posts.has(from) {
-    prove every post in posts { cross(from, to, post) != 0 or dot(from, to, post) > 0 } by {
-      if cross(from, to, post) == 0 { between_the_ends(from, to, post) }
-    }
-
-    tilting_shuts_out(posts, from, to, from, 1)
-  }
-
-  if not posts.has(to) {
-    prove every post in posts {
-      cross(from, to, post) != 0 or dot(from, to, post) < dot(from, to, to)
-    } by {
-      if cross(from, to, post) == 0 { between_the_ends(from, to, post) }
-    }
-
-    tilting_shuts_out(posts, from, to, to, -1)
-  }
+  if not posts.has(to) { tilting_shuts_out(posts, from, to, to, -1) }
 }
 
 pub proof fn the_starting_fleets_fit(side: Side) {

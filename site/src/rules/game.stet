@@ -56,7 +56,11 @@ pub fn Game.new(number: SeaNumber) -> Game {
   claim result.sea == survey.chart(number) and result.turns.is_empty()
 
   sea = survey.chart(number)
+
+  // Both fleets fit the first rope.
   proof border.the_starting_fleets_fit(:west)
+
+  // The prover can also work this one out by itself.
   proof border.the_starting_fleets_fit(:east)
   Game { sea, turns: [], rounds: [] }
 }

@@ -33,10 +33,6 @@ pub fn points_near(from: Point) -> List<Point> {
 
   var near = List<Point>()
   for y in from.y - reach..=from.y + reach {
-    invariant every point: Point {
-      near.has(point) == (is_in_reach(from, point) and point.y < y)
-    }
-
     for x in from.x - reach..=from.x + reach {
       invariant every point: Point {
         near.has(point)

@@ -82,11 +82,6 @@ fn Rival.rank(self, sea: Sea, side: Side, round: Int) -> List<Plan> {
   spec unsorted = plans
   prove every i, move in legal { unsorted[i].move == move }
   plans.sort_by(plan => (-plan.worth, sea.fleet(side).after(plan.move).rope_needed()))
-  prove every i in 0..legal.size { plans.has(unsorted[i]) }
-  prove every move in legal {
-    any plan in plans { plan.move == move }
-  }
-
   plans
 }
 

@@ -38,17 +38,12 @@ pub fn stretches(posts: [Point]) -> List<Stretch> {
 
   var found = List<Stretch>()
   for i, from in posts {
-    invariant found.sum(piece => piece.length())
-      == posts[..i].sum(start => posts.sum(to => border.side_length(posts, start, to)))
-
     invariant found.size <= i * posts.size
 
     spec earlier = found.sum(piece => piece.length())
     for j, to in posts {
       invariant found.sum(piece => piece.length())
         == earlier + posts[..j].sum(end => border.side_length(posts, from, end))
-
-      invariant found.size <= i * posts.size + j
 
       proof border.the_stretches_are_the_sides(posts, from, to)
       if is_stretch(posts, from, to) { found.push(Stretch { from, to }) }
