@@ -9,7 +9,13 @@ pub data Voyage { sea: SeaNumber, opponent: Opponent, moves: List<Move> = [] }
 
 pub Voyage is Json
 
-pub fn Voyage.game(self) -> Game { Game.replay(@sea, @moves) }
+pub fn Voyage.game(self) -> Game {
+  claim result.opening() == survey.chart(@sea)
+  claim every i, turn in result.turns { @moves.get(i) == turn.move }
+  claim if @moves.get(result.turns.size) is some(next) { result.refusal(next) is not none }
+
+  Game.replay(@sea, @moves)
+}
 
 // Saved moves may have been edited by hand. Any that the rules refused are dropped here, or they
 // would block every move after them.

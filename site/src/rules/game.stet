@@ -54,13 +54,12 @@ spec fn are_apart(west: Fleet, east: Fleet) -> Bool {
 
 pub fn Game.new(number: SeaNumber) -> Game {
   claim result.sea == survey.chart(number) and result.turns.is_empty()
+  claim result.score(:west) == 0 and result.score(:east) == 0
 
   sea = survey.chart(number)
 
   // Both fleets fit the first rope.
   proof border.the_starting_fleets_fit(:west)
-
-  // The prover can also work this one out by itself.
   proof border.the_starting_fleets_fit(:east)
   Game { sea, turns: [], rounds: [] }
 }
@@ -90,7 +89,12 @@ pub fn Game.score(self, side: Side) -> Int { @rounds.sum(sea => sea.haul(side)) 
 pub fn Game.opening(self) -> Sea { @turns.first()?.before else @sea }
 
 // The sea as the game began, and then at the end of each round.
-pub fn Game.ages(self) -> List<Sea> { [@opening()] + @rounds }
+pub fn Game.ages(self) -> List<Sea> {
+  claim result.size == @turns.size / 2 + 1 and result[0] == @opening()
+  claim every round in 1..result.size { result[round] == @turns[2 * round - 1].after() }
+
+  [@opening()] + @rounds
+}
 
 // The nation that has landed more fish, or none if they're level.
 pub fn Game.leader(self) -> Side? {
