@@ -19,7 +19,9 @@ It's written in Stet, whose pages are experimental. It has been tried only in Ch
 - The rope is 16 leagues long, and gains one each round. A move that needs more is refused.
 - A ground that both nations enclose scores for neither.
 - A ground starts with one fish. It gains one after each round in which just one nation held it, up to three, and otherwise goes back to one.
-- A rival tries every legal move. It takes the fish that its rope would enclose and subtracts those in dispute, which gives its profit. Separately, it credits itself with 60% to 90% of the disputed fish for keeping them from you, and that's why it drives wedges. The Empire also tries each move that it could make next, as if you stayed still.
+- A rival tries every legal move. It takes the fish that its rope would enclose and subtracts those in dispute, which gives its profit. Separately, it credits itself with 60% to 90% of the disputed fish for keeping them from you, and that's why it drives wedges. Of moves that it rates the same, it takes the one that needs the least rope, which keeps a wedge thin.
+- The Duchy counts one haul, and takes off a little for a long row. The Principality counts two hauls and the Empire three, as if the shoals grew in peace, but never one after the twelfth round. The Empire also adds the best move that it could make next, once the shoals have grown, as if you stayed still.
+- A game is saved as its sea's number and its moves, so a sea's layout must never change.
 
 The brief left three things open. A rope that's too short refuses the move, where it might have snapped. The rope grows, so that borders keep shifting. And shoals grow in peace, since with fixed values an overlap costs both sides the same, and the lead wouldn't depend on where the two nations meet.
 
@@ -29,18 +31,25 @@ These hold for every input, in calls that return.
 
 - **Waters.** A point is outside a nation's waters exactly when a straight line parts it from all four vessels. So the waters are the convex hull, with its border.
 - **Scoring.** Each ground on the list is counted once: for one nation, as disputed, or as open. An overlap earns nothing. If the nations swapped fleets they would swap hauls, so both have the same rule for borders. A score changes only at the end of a round, by that round's haul, and the leader is the nation with more fish.
+- **Shoals.** Every ground starts with one fish. It gains one, up to three, if just one nation held it, and otherwise goes back to one. That happens once a round, after the haul, and no ground moves, appears or goes during a game.
 - **Turns.** A move is accepted exactly when the game isn't over, and the point is free, in reach and within the rope. It moves that one boat and no other vessel, and passes the turn. A refused move changes nothing. There are at most 24 turns, and no two vessels ever share a point. Being on a grid point is part of a vessel's type.
-- **The rope.** No move leaves a fleet needing more rope than it has. Each straight stretch is measured exactly and rounded up to a millionth of a league. Finding the stretches and adding them up is only tested, and that the starting fleets fit is checked whenever a game is made.
-- **The rivals.** The profit that a rival reckons on counts only grounds that it would hold alone, and it always values a disputed fish below a landed one. Its plans are all legal, and the first is the one that it rates highest. How profit and spite add up to a rating, and that no legal move is overlooked, are only tested.
+- **The rope.** It's 16 leagues long in the first round and gains one in each, and no fleet ever needs more than it has, even at the start. What a fleet needs is the length of the border around the very waters that score, with each side rounded up to a millionth of a league. Waters that are only a line have two sides, out and back. The border that's drawn, and its area, are only tested.
+- **The rivals.** A rival's plans have every legal move, and no other. Each is rated as the rules above say: in full for the grounds that it would hold alone, at 60% to 90% for those in dispute, and for no haul after the twelfth round. So with the same grounds enclosed, more of them in dispute always makes a border worth less. No plan is rated above the first, or the same for less rope. That the Empire alone looks a move ahead is proved too, but each rival's own share, cost of rowing and number of hauls are only tested.
+- **A rival's turn.** Each opponent has the rival of its own name. Given a rival and a position, the page's reply is one move, which is that rival's first plan. Only that reply and the player's helm can play a move. That the reply is given the current opponent and position, and comes only on the rival's turn, is only tested.
+- **Saved games.** A replay starts from its sea, and plays the saved moves in order until one is refused. Saving a move keeps those that were accepted, and taking back drops just the last person's move and any rival's reply. Reading and writing the browser's storage are only tested.
+- **The atlas.** A game's record is the turns and rounds that were played. There's one plate for each round, in order, and the verdict gives both scores and names the nation with more fish, or a tie. The saved picture is painted from those rounds in that order, and that verdict is written on it. The nations' names, where things land on the sheet and how they look are only tested.
+
+The claims about the page's reply and its picture rely on Stet's model of a page, which is experimental.
 
 ## What's only tested
 
-- The rope's length and corners, against a separate model made of triangles.
-- That a nation always has a legal move, by trying every fleet that the west could have. The east's are the same upside down.
+- The rope's corners, against a separate model made of triangles, and the area of a few shapes.
+- That a nation always has a legal move, by trying every fleet that the west could have. The east's are the same upside down. The page also checks that at run time, on each of a rival's turns.
 - That all 9,999 seas have 24 grounds on different points, and look the same from both sides.
-- How shoals grow, against a plain model over random games.
-- That rivals find wedges and prefer open water in set positions, and that each beats the one below it over three seas.
-- Everything that the page does and shows. Tests in Chromium use the pointer, fingers and keys, interrupt moves, reload, and open a second tab. They read back the scoreboard, the gazette, the atlas and sample pixels of the maps. Of the saved picture, they check only the format and the size.
+- That all 9,999 keep their layouts, by one fingerprint of them all, and that games saved on the first and the last still end with the same scores.
+- That rivals find wedges and prefer open water in set positions, and that each beats the one below it over three seas. Three whole games between them match those that a separate model played, move for move.
+- The rest of what the page does and shows. Tests in Chromium use the pointer, fingers and keys, interrupt moves, reload, and open a second tab. They read back each opponent's reply, the scoreboard, the gazette, the atlas and sample pixels of the maps.
+- The saved picture, which the tests decode. They find every boat on its thirteen maps, and see that its verdict changes with the opponent's name only when the opponent has won. They can't read its letters, so nothing checks the titles under its plates.
 
 ## The code
 
@@ -48,7 +57,7 @@ It's all in site/src.
 
 | Where | What |
 |-|-|
-| rules/ | The game and the rivals, with their claims. Nothing here knows about the page |
+| rules/ | The game and the rivals, with their claims. Nothing here knows about the page. convexity, border and rating have only definitions and proofs |
 | words/ | The advice, the gazette's news and the atlas's captions |
 | paint/ | The drawing on the canvases |
 | voyage.stet, session.stet | What's saved, and whose turn it is on the screen |
