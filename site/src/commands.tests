@@ -1,5 +1,5 @@
 import test_tabs { css, wait }
-import ./player { click_on, figures, guidance, open_game }
+import ./player { click_on, figures, guidance, open_game, open_saved }
 
 with test_tabs
 
@@ -43,4 +43,16 @@ test "the rules open and close, and keys don't reach the game behind them" {
   tab.click("Ratify")
   expect tab.count(css("dialog")) == 0
   expect guidance(tab) == "Your move, Republic. Pick a boat, or drag one."
+}
+
+const three_rounds = "1E2 1I10 3F6 3J4 3H6 3I3"
+
+test "holding U takes back one move, and not the whole game" {
+  tab = open_saved("duchy", three_rounds)
+  tab.key_down("u")
+  for _ in 0..5 { tab.key_repeat("u") }
+  tab.key_up("u")
+  expect tab.texts(css(".rounds h2")) == ["Round 3 of 12"]
+  tab.press("u")
+  expect tab.texts(css(".rounds h2")) == ["Round 2 of 12"]
 }
