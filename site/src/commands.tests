@@ -56,3 +56,23 @@ test "holding U takes back one move, and not the whole game" {
   tab.press("u")
   expect tab.texts(css(".rounds h2")) == ["Round 2 of 12"]
 }
+
+test "holding any shortcut does just what one press of it does" {
+  set_time_limit(2m)
+  key = all[each(0..all.size)].keys
+  tab = open_saved("duchy", three_rounds)
+  tab.key_down(key)
+  once = (tab.stored(:local, "voyage"), tab.screen())
+  for _ in 0..3 { tab.key_repeat(key) }
+  tab.key_up(key)
+  expect (tab.stored(:local, "voyage"), tab.screen()) == once
+}
+
+test "holding an arrow keeps moving the aim" {
+  tab = open_game()
+  tab.press("1")
+  tab.key_down("right")
+  for _ in 0..2 { tab.key_repeat("right") }
+  tab.key_up("right")
+  expect guidance(tab).starts_with("Row to F4:")
+}
