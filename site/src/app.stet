@@ -18,10 +18,14 @@ claim never uses session.play except [helm.confirm, session.reply]
 view Page() {
   var listener = shortcuts.Listener()
 
-  <div
-    class="page light"
-    on.keydown={if @listener.press(event, commands.all) is some(order) { commands.run(order) }}
-  >
+  // A key that's held acts once, since a move that's taken back is gone for good.
+  fn obey(event: KeyEvent) {
+    if @listener.press(event, commands.all) is some(order) and not event.repeat {
+      commands.run(order)
+    }
+  }
+
+  <div class="page light" on.keydown={obey(event)}>
     if session.shows_atlas {
       <div class="binding">
         <Atlas key={json.encode(session.voyage)} game={session.game} opponent={session.opponent}/>
