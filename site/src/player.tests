@@ -25,20 +25,20 @@ pub fn open_game() -> BrowserTab {
   tab
 }
 
-// Opens a game from the text that the page has always saved. Each move is a boat's number and where
-// it goes, as in "1E2".
-pub fn open_saved(opponent: Str, moves: Str, sea: Int = 1) -> BrowserTab {
+// A game in the text that the page has always saved. Each move is a boat's number and where it
+// goes, as in "1E2".
+pub fn save_of(opponent: Str, moves: Str, sea: Int = 1) -> Text {
   saved = moves.words().list().map(move => {
     y = (move[2..].to_int() else panic("no such row")) - 1
     "\{\"boat\": {Int(move[0]) - 49}, \"to\": \{\"x\": {Int(move[1]) - 65}, \"y\": {y}}}"
   })
 
+  "\{\"sea\": {sea}, \"opponent\": \"{opponent}\", \"moves\": [{saved.join(", ")}]}"
+}
+
+pub fn open_saved(opponent: Str, moves: Str, sea: Int = 1) -> BrowserTab {
   tab = open_first_visit()
-  tab.store(
-    :local,
-    "voyage",
-    "\{\"sea\": {sea}, \"opponent\": \"{opponent}\", \"moves\": [{saved.join(", ")}]}",
-  )
+  tab.store(:local, "voyage", save_of(opponent, moves, sea: sea))
   tab
 }
 

@@ -1,6 +1,7 @@
-import test_tabs { css, open_tab, wait }
+import json
+import test_tabs { BrowserTab, css, open_tab, wait }
 import ./player {
-  click_on, figures, guidance, open_first_visit, open_game, open_saved, row, start_game,
+  click_on, figures, guidance, open_first_visit, open_game, open_saved, row, save_of, start_game,
 }
 
 with test_tabs
@@ -113,4 +114,24 @@ test "random clicks, keys and reloads never break the page" {
   tab = open_first_visit()
   row(tab, "C4", "E2")
   tab.run_random_steps(40)
+}
+
+fn saved_game(tab: BrowserTab) -> Voyage {
+  json.decode<Voyage>(tab.stored(:local, "voyage") else panic("nothing is saved"))
+}
+
+// The tab shows one round against the Duchy, while another tab has played on to the end of the
+// third. A browser tells a tab of a save later, and a frozen tab may never hear of it.
+fn open_behind() -> BrowserTab {
+  tab = open_saved("duchy", "1E2 1I10")
+  tab.store(:local, "voyage", save_of("duchy", "1E2 1I10 3F6 3J4 3H6 3I3"), is_heard: false)
+  tab
+}
+
+test "a move in a tab that's behind doesn't erase the rounds that another tab has played" {
+  tab = open_behind()
+  newest = saved_game(tab)
+  row(tab, "A6", "B6")
+  expect saved_game(tab) == newest
+  expect tab.texts(css(".rounds h2")) == ["Round 4 of 12"]
 }
