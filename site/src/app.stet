@@ -15,6 +15,9 @@ import ./views/scoreboard { Scoreboard }
 // best.
 claim never uses session.play except [helm.confirm, session.reply]
 
+// Every save goes through the one function that has to mind other tabs.
+claim never uses Storage.set except [session.save]
+
 view Page() {
   var listener = shortcuts.Listener()
 

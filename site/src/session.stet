@@ -48,9 +48,11 @@ fn fraction_of(whole: Duration, since: MonotonicTime) -> F64 {
   min(F64((Clock.monotonic() - since).ms()) / F64(whole.ms()), 1.0)
 }
 
+fn save(next: Voyage) { @saved.set(next) }
+
 pub fn play(move: Move) {
   ends_round = @game.to_move() == :east
-  @saved.set(@voyage.with_move(move))
+  save(@voyage.with_move(move))
   row_out(ends_round)
 }
 
@@ -76,12 +78,12 @@ fn stop_playing_out() {
 
 pub fn take_back() {
   stop_playing_out()
-  @saved.set(@voyage.taken_back())
+  save(@voyage.taken_back())
 }
 
 pub fn start(sea: SeaNumber, against: Opponent) {
   stop_playing_out()
-  @saved.set(Voyage { sea, opponent: against })
+  save(Voyage { sea, opponent: against })
 }
 
 task play_rival {

@@ -135,3 +135,29 @@ test "a move in a tab that's behind doesn't erase the rounds that another tab ha
   expect saved_game(tab) == newest
   expect tab.texts(css(".rounds h2")) == ["Round 4 of 12"]
 }
+
+// Everything that saves the game.
+type Step = row | reply | take_back | launch
+
+test "a tab only ever saves over the game that it shows, and otherwise catches up" {
+  set_time_limit(3m)
+  step = each(Step.row, Step.reply, Step.take_back, Step.launch)
+  (newest, round) = each(
+    (save_of("duchy", "1E2 1I10 3F6 3J4 3H6 3I3"), "Round 4 of 12"),
+    (save_of("duchy", ""), "Round 1 of 12"),
+    (save_of("kingdom", "1E2 1I10", sea: 2), "Round 2 of 12"),
+  )
+
+  tab = open_saved("duchy", if step == :reply { "1E2 1I10 3F6" } else { "1E2 1I10" })
+  tab.store(:local, "voyage", newest, is_heard: false)
+  match step {
+    :row => row(tab, "A6", "B6")
+    :reply => {}
+    :take_back => tab.click("Take back")
+    :launch => start_game(tab, "Empire of Skiff", "7")
+  }
+
+  wait(2s)
+  expect saved_game(tab) == json.decode<Voyage>(newest)
+  expect tab.texts(css(".rounds h2")) == [round]
+}
