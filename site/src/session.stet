@@ -48,12 +48,20 @@ fn fraction_of(whole: Duration, since: MonotonicTime) -> F64 {
   min(F64((Clock.monotonic() - since).ms()) / F64(whole.ms()), 1.0)
 }
 
-fn save(next: Voyage) { @saved.set(next) }
+// Saves in place of the game that this tab shows. If another tab has changed that game and this one
+// hasn't heard yet, it keeps and shows the other tab's, and returns false.
+fn save(next: Voyage) -> Bool {
+  shown = @voyage
+  @saved.change(newest => {
+    if newest != shown { return false }
+    newest = next
+    true
+  })
+}
 
 pub fn play(move: Move) {
   ends_round = @game.to_move() == :east
-  save(@voyage.with_move(move))
-  row_out(ends_round)
+  if save(@voyage.with_move(move)) { row_out(ends_round) }
 }
 
 action row_out(ends_round: Bool) {
@@ -78,10 +86,12 @@ fn stop_playing_out() {
 
 pub fn take_back() {
   stop_playing_out()
-  save(@voyage.taken_back())
+  _ = save(@voyage.taken_back())
 }
 
-pub fn start(sea: SeaNumber, against: Opponent) {
+// Returns false if there's a newer game from another tab, which the player hasn't agreed to
+// abandon.
+pub fn start(sea: SeaNumber, against: Opponent) -> Bool {
   stop_playing_out()
   save(Voyage { sea, opponent: against })
 }

@@ -161,3 +161,25 @@ test "a tab only ever saves over the game that it shows, and otherwise catches u
   expect saved_game(tab) == json.decode<Voyage>(newest)
   expect tab.texts(css(".rounds h2")) == [round]
 }
+
+test "a tab that's behind warns of the newer game before a new one replaces it" {
+  tab = open_saved("duchy", "")
+  tab.store(:local, "voyage", save_of("duchy", "1E2 1I10"), is_heard: false)
+  start_game(tab, "Empire of Skiff", "7")
+  expect tab.is_visible("This abandons the game that you’re playing.")
+  tab.click("Launch")
+  expect saved_game(tab) == Voyage { sea: 7, opponent: :empire }
+}
+
+test "moves that couldn't be saved aren't taken for another tab's, and are saved with the next" {
+  set_time_limit(2m)
+  tab = open_saved("duchy", "1E2 1I10")
+  tab.set_storage_full(true)
+  row(tab, "C8", "F6")
+  wait(3s)
+  expect tab.texts(css(".rounds h2")) == ["Round 3 of 12"] and saved_game(tab).moves.size == 2
+  tab.set_storage_full(false)
+  row(tab, "F6", "H6")
+  wait(3s)
+  expect saved_game(tab) == json.decode<Voyage>(save_of("duchy", "1E2 1I10 3F6 3J4 3H6 3I3"))
+}

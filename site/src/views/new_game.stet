@@ -9,8 +9,7 @@ pub view NewGame(on.close) {
   var sea: SeaNumber? = 1 + Random.below(last_sea)
 
   fn start() {
-    session.start(@sea else return, @opponent)
-    on.close()
+    if session.start(@sea else return, @opponent) { on.close() }
   }
 
   <dialog.Dialog aria-label="New game" on.close={on.close()}>
