@@ -187,3 +187,14 @@ test "the rival's last reply brings the atlas too" {
   expect tab.texts(css(".verdict"))[0].starts_with("The Empire of Skiff prevails")
   expect tab.has_text(css(".dedication"), "The Republic is included for scale.")
 }
+
+test "a ground that's under a boat has its tag on the large map, as it does on a plate" {
+  set_time_limit(2m)
+  tab = open_atlas()
+  wait(7s)
+
+  // The Duchy's last move ends on the ground at G5. A tag is nearly white beside its number.
+  for map in [css(".plate:nth-child(12) canvas"), css(".frontispiece canvas")] {
+    expect color_near(tab, "G5", 28.0, 24.5, target: map).b > 220
+  }
+}
