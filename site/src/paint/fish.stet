@@ -14,7 +14,14 @@ fn color_of(status: Status) -> Text {
   }
 }
 
-pub fn paint_grounds(pen: Pen, sea: Sea, seconds: F64) {
+// Paints every ground, with the vessels in between the fish and the tags.
+pub fn paint_around(pen: Pen, sea: Sea, seconds: F64, paint_vessels: fn()) {
+  paint_grounds(pen, sea, seconds)
+  paint_vessels()
+  paint_tags(pen, sea)
+}
+
+fn paint_grounds(pen: Pen, sea: Sea, seconds: F64) {
   for ground in sea.grounds {
     if sea.is_occupied(ground.at) { continue }
     paint_ground(pen, ground, sea.status(ground.at), seconds)
@@ -22,7 +29,7 @@ pub fn paint_grounds(pen: Pen, sea: Sea, seconds: F64) {
 }
 
 // A vessel hides the ground that it's on, so that one gets a small tag with its number of fish.
-pub fn paint_tags(pen: Pen, sea: Sea) {
+fn paint_tags(pen: Pen, sea: Sea) {
   for ground in sea.grounds {
     if not sea.is_occupied(ground.at) { continue }
     status = sea.status(ground.at)

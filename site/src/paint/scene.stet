@@ -90,14 +90,13 @@ fn paint_rowing(pen: Pen, game: Game, move: Move, fraction: F64, seconds: F64) {
 }
 
 pub fn paint_afloat(pen: Pen, sea: Sea, seconds: F64, except: Point? = none) {
-  fish.paint_grounds(pen, sea, seconds)
-  for side in Side.all {
-    fleet = sea.fleet(side)
-    vessels.paint_buoy(pen, side, spot_of(fleet.buoy), seconds)
-    for boat, at in fleet.boats {
-      if at != except { vessels.paint_boat(pen, side, boat, spot_of(at), seconds) }
+  fish.paint_around(pen, sea, seconds, () => {
+    for side in Side.all {
+      fleet = sea.fleet(side)
+      vessels.paint_buoy(pen, side, spot_of(fleet.buoy), seconds)
+      for boat, at in fleet.boats {
+        if at != except { vessels.paint_boat(pen, side, boat, spot_of(at), seconds) }
+      }
     }
-  }
-
-  fish.paint_tags(pen, sea)
+  })
 }
