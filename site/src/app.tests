@@ -173,3 +173,12 @@ test "the chart marks just the legal moves, and draws each shoal in its owner's 
   wait(2s)
   expect color_near(tab, "C5", 0.0, 0.0).g > 150 and color_near(tab, "C5", 0.0, 7.0).g < 100
 }
+
+test "a chart that's as wide as a new canvas is still given its height" {
+  tab = open_game()
+  tab.resize(313, 700)
+  tab.reload()
+  wait(1s)
+  expect tab.bounding_box(chart()).width.round() == 300.0
+  expect tab.attribute(chart(), "height") == "258"
+}
