@@ -182,3 +182,23 @@ test "a chart that's as wide as a new canvas is still given its height" {
   expect tab.bounding_box(chart()).width.round() == 300.0
   expect tab.attribute(chart(), "height") == "258"
 }
+
+// Every map is sized by the same function as the chart.
+test "the chart has a pixel for each of the screen's, whether it's opened or resized" {
+  set_time_limit(3m)
+  (ratio, is_opened) = each((1.0, true), (1.0, false), (2.5, false))
+  tab = open_game()
+  for width in 290..=330 {
+    tab.resize(width, 700, pixel_ratio: ratio)
+    if is_opened { tab.reload() }
+    wait(300ms)
+    box = tab.bounding_box(chart())
+    for (name, shown) in [("width", box.width), ("height", box.height)] {
+      pixels = tab.attribute(chart(), name)?.to_float()
+        else if name == "width" { 300.0 } else { 150.0 }
+
+      // The page rounds the width to a whole CSS pixel, and then to one of the screen's.
+      expect (pixels - shown * ratio).abs() <= ratio / 2.0 + 1.0
+    }
+  }
+}
