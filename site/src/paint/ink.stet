@@ -20,14 +20,13 @@ pub fn color(side: Side, opacity: F64 = 1.0) -> Text {
 // size.
 pub fn fitted_pen(canvas: HTMLCanvasElement) -> Pen? {
   pixels = (F64(canvas.client_width) * window.device_pixel_ratio).to_int_clamped(1, 4096)
-  if canvas.width != pixels {
-    canvas.width = pixels
-    canvas.height = (F64(pixels) * layout.height / layout.width).round()
-  }
+  lines = (F64(pixels) * layout.height / layout.width).round().to_int_clamped(1, 4096)
+  if canvas.width != pixels { canvas.width = pixels }
+  if canvas.height != lines { canvas.height = lines }
 
   pen = try canvas.get_context("2d")
   pen.reset_transform()
-  pen.scale(F64(pixels) / layout.width, F64(canvas.height) / layout.height)
+  pen.scale(F64(pixels) / layout.width, F64(lines) / layout.height)
   pen
 }
 
