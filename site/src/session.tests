@@ -183,3 +183,10 @@ test "moves that couldn't be saved aren't taken for another tab's, and are saved
   wait(3s)
   expect saved_game(tab) == json.decode<Voyage>(save_of("duchy", "1E2 1I10 3F6 3J4 3H6 3I3"))
 }
+
+test "a sea that's out of range is refused with the range" {
+  tab = open_first_visit()
+  tab.click("New game")
+  tab.type(css("#sea"), "12345")
+  expect tab.is_disabled("Launch") and tab.is_visible("Choose a sea from 1 to 9999.")
+}
