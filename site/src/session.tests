@@ -190,3 +190,18 @@ test "a sea that's out of range is refused with the range" {
   tab.type(css("#sea"), "12345")
   expect tab.is_disabled("Launch") and tab.is_visible("Choose a sea from 1 to 9999.")
 }
+
+test "whatever is typed for a sea, either Launch starts that sea or the dialog says why not" {
+  set_time_limit(2m)
+  tab = open_first_visit()
+  for typed in ["", "0", "1", "north", "007", "-1", "4.2", "9999", "10000", "1e3", "9".repeat(30)] {
+    tab.click("New game")
+    tab.type(css("#sea"), typed)
+    sea = typed.to_int() else 0
+    is_sea = 1 <= sea <= 9999
+    expect tab.is_enabled("Launch") == is_sea
+    expect tab.is_visible("Choose a sea from 1 to 9999.") == not is_sea
+    tab.click(if is_sea { "Launch" } else { "Cancel" })
+    if is_sea { expect saved_game(tab).sea == sea }
+  }
+}
