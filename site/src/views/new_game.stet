@@ -37,6 +37,9 @@ pub view NewGame(on.close) {
           "A number always gives the same grounds. You’re on sea {session.voyage.sea} now."
         </small>
       </label>
+      if @sea is none {
+        <p class="warning" role="alert">"Choose a sea from 1 to {last_sea}."</p>
+      }
       if not session.game.turns.is_empty() and not session.game.is_over() {
         <p class="warning">"This abandons the game that you’re playing."</p>
       }
