@@ -2,6 +2,7 @@ import json
 import widgets/shortcuts
 import ./commands
 import ./helm
+import ./rules/game { Game }
 import ./session
 import ./views/atlas { Atlas }
 import ./views/chart { Chart }
@@ -11,9 +12,13 @@ import ./views/new_game { NewGame }
 import ./views/rules
 import ./views/scoreboard { Scoreboard }
 
-// A move is only made by a player at the helm, or by `reply`, which claims that it's the rival's
-// best.
-claim never uses session.play except [helm.confirm, session.reply]
+// A move is only made by a player at the helm, once the rules have allowed it, or by the rival's
+// task, with what `ponder` chose. That function claims that it's the rival's best.
+claim never uses session.play except [helm.confirm, session.play_rival]
+
+claim before session.play(move) {
+  Game.refusal(move: move) returned none or session.ponder returned move
+}
 
 // Every save goes through the one function that has to mind other tabs.
 claim never uses Storage.set except [session.save]

@@ -105,13 +105,12 @@ task play_rival {
 
   // A hidden tab gets no frames, so it leaves the reply to the tab that's being played in.
   _ = await Window.next_frame()
-  await reply(rival, @game)
+  play(await ponder(rival, @game))
 }
 
-// Sketches the rival's best move with each boat, and plays the best of all.
-fn reply(rival: Rival, position: Game) {
-  claim before play(move) { rival.plans(position).first()?.move == move }
-  claim play.calls.size == 1
+// Sketches the rival's best move with each boat, and chooses the best of all.
+fn ponder(rival: Rival, position: Game) -> Move {
+  claim rival.plans(position).first()?.move == result
 
   shortlist = rival.shortlist(position)
   for move in reverse shortlist {
@@ -120,5 +119,5 @@ fn reply(rival: Rival, position: Game) {
   }
 
   @pondered = none
-  play(shortlist.first() else panic("a nation always has a move"))
+  shortlist.first() else panic("a nation always has a move")
 }
