@@ -24,6 +24,10 @@ pub fn draw(game: Game, opponent: Opponent) -> HTMLCanvasElement? {
     round < game.rounds.size and start == game.turns[2 * round].before and end == game.rounds[round]
   }
 
+  claim result is none or every plate in history.plates(game, opponent) {
+    write(text: "{plate.numeral}. {plate.title}") called
+  }
+
   claim before plates.paint_ages(_, seas, _) { seas == game.ages() }
 
   canvas = document.create_element("canvas")

@@ -177,6 +177,31 @@ test "the picture names the nation that won" {
   expect (verdict_ink("empire", last_round) != against_duchy) == has_east_won
 }
 
+// The number of dark pixels on the line under each plate.
+fn title_ink(last_round: Str) -> List<Int> {
+  tab = open_saved("duchy", "{eleven_rounds} {last_round}")
+  picture = Picture(save_picture(tab).body, 2433)
+  tab.close()
+  List.filled_by(12, i => {
+    (left, top) = (80 + 502 * (i % 4), 1272 + 504 * (i / 4))
+    var dark = 0
+    for y in top..top + 60 {
+      for x in left..left + 480 {
+        if picture.color_at(x, y).r < 128 { dark += 1 }
+      }
+    }
+
+    dark
+  })
+}
+
+test "every plate of the picture has a title, and only the last changes with the last round" {
+  set_time_limit(3m)
+  (first, second) = (title_ink("3I9 3G5"), title_ink("2D5 3G5"))
+  expect first.all(dark => dark > 300)
+  expect first[..11] == second[..11] and first[11] != second[11]
+}
+
 test "the rival's last reply brings the atlas too" {
   set_time_limit(2m)
   tab = open_saved("empire", eleven_rounds)
