@@ -20,8 +20,9 @@ claim before session.play(move) {
   Game.refusal(move: move) returned none or session.ponder returned move
 }
 
-// Every save goes through the one function that has to mind other tabs.
+// Every save goes through the one function that minds other tabs, and only `play` adds a move.
 claim never uses Storage.set except [session.save]
+claim never uses session.save except [session.play, session.take_back, session.start]
 
 view Page() {
   var listener = shortcuts.Listener()
