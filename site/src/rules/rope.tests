@@ -65,8 +65,11 @@ fn expect_like_model(a: Point, b: Point, c: Point, d: Point, points: [Point]) {
   expected = model_length(a, b, c, d)
   expect -0.001 < F64(length(posts)) - expected * F64(league) < 4.0
   expect (tour(corners(posts)) - expected).abs() < 1e-9
+
+  // The four triangles cover the waters exactly twice.
+  triangles = [(a, b, c), (a, b, d), (a, c, d), (b, c, d)]
+  expect area(posts) == F64(triangles.sum(((q, r, s)) => doubled_area(q, r, s))) / 4.0
   for p in points {
-    triangles = [(a, b, c), (a, b, d), (a, c, d), (b, c, d)]
     expect encloses(posts, p) == triangles.any(((q, r, s)) => is_in_triangle(p, q, r, s))
   }
 }
@@ -81,6 +84,22 @@ test "it agrees for every four posts in a small patch, where many are in line" {
     for b in patch[i + 1..] {
       for c in patch {
         for d in patch[i + 1..] { expect_like_model(a, b, c, d, patch) }
+      }
+    }
+  }
+}
+
+// Each side is rounded up, so the claims would let a fleet that just fits be refused. This tries
+// every fleet that the west can have, and the east's are the same upside down.
+test "rounding never changes whether a fleet fits a rope of whole leagues" {
+  set_time_limit(5m)
+  buoy = at(3, 5)
+  points = all_points().filter(point => point != buoy)
+  for i, a in points {
+    for j in i + 1..points.size {
+      for c in points[j + 1..] {
+        needed = length([buoy, a, points[j], c]).ceil_div(league)
+        expect F64(needed) == (model_length(buoy, a, points[j], c) - 1e-9).ceil()
       }
     }
   }
