@@ -11,6 +11,17 @@ Drag a boat to a gold mark, or click the boat and then the mark. The chart and b
 
 It's written in Stet, whose pages are experimental. It has been tried only in Chromium.
 
+## Questions for the owner
+
+The brief doesn't settle these. Each says what's built, and then the alternative. The figures are from seas 1 to 200, with each rival playing against itself.
+
+1. **Should a rival get credit for water that it only spoils?** The brief has it subtract disputed water, and also search for wedges. It subtracts all of it, and then credits 60% to 90% back for the harm to you. So the Empire gives up fish of its own to spoil yours on about one move in eleven. With no credit, it would never drive a wedge on purpose.
+2. **Should a rival play its last move to win?** It rates that move like any other, so it passed up a win in 44 of the Duchy's 200 games, 5 of the Principality's and none of the Empire's. It could take the widest margin instead.
+3. **Should blue always move last?** It answers each move just before the haul, and since every sea is the same from both sides, it can copy red for a tie unless red rows to the very center. More than half of those games were ties. The nations could take turns to go first.
+4. **Should a game be harder to lose?** Taking back has no redo, a new game replaces a finished atlas with no warning, and a save that can't be read gives a fresh game with no notice. The page could keep the previous game, or ask first.
+5. **Are these three rules wanted?** A rope that's too short refuses the move, where it might have snapped. The rope grows, so that borders keep shifting. And shoals grow in peace, since with fixed values an overlap costs both sides the same, and the lead wouldn't depend on where the two nations meet.
+6. **Should a save hold its grounds?** It holds only the sea's number, and the layout comes from Stet's `shuffle`, which an upgrade could change. A test would then fail, and the old layouts would have to be kept. Saving the grounds would avoid that, but changes what's saved.
+
 ## The rules
 
 - In each of twelve rounds, the red Republic moves one boat, the blue nation moves one boat, and then both land their fish. Whoever lands more in all wins, and there can be a tie.
@@ -22,8 +33,8 @@ It's written in Stet, whose pages are experimental. It has been tried only in Ch
 - A rival tries every legal move. It takes the fish that its rope would enclose and subtracts those in dispute, which gives its profit. Separately, it credits itself with 60% to 90% of the disputed fish for keeping them from you, and that's why it drives wedges. Of moves that it rates the same, it takes the one that needs the least rope, which keeps a wedge thin.
 - The Duchy counts one haul, and takes off a little for a long row. The Principality counts two hauls and the Empire three, as if the shoals grew in peace, but never one after the twelfth round. The Empire also adds the best move that it could make next, once the shoals have grown, as if you stayed still.
 - A game is saved as its sea's number and its moves, so a sea's layout must never change.
-
-The brief left three things open. A rope that's too short refuses the move, where it might have snapped. The rope grows, so that borders keep shifting. And shoals grow in peace, since with fixed values an overlap costs both sides the same, and the lead wouldn't depend on where the two nations meet.
+- A tab only saves over the game that it shows. If another tab has changed the game first, this one shows that game, and drops its own move or take-back. **Launch** then has to be pressed again.
+- A shortcut acts once, however long its key is held. The arrows repeat.
 
 ## What's proved
 
@@ -34,22 +45,22 @@ These hold for every input, in calls that return.
 - **Shoals.** Every ground starts with one fish. It gains one, up to three, if just one nation held it, and otherwise goes back to one. That happens once a round, after the haul, and no ground moves, appears or goes during a game.
 - **Turns.** A move is accepted exactly when the game isn't over, and the point is free, in reach and within the rope. It moves that one boat and no other vessel, and passes the turn. A refused move changes nothing. There are at most 24 turns, and no two vessels ever share a point. Being on a grid point is part of a vessel's type.
 - **The rope.** It's 16 leagues long in the first round and gains one in each, and no fleet ever needs more than it has, even at the start. What a fleet needs is the length of the border around the very waters that score, with each side rounded up to a millionth of a league. Waters that are only a line have two sides, out and back. The border that's drawn, and its area, are only tested.
-- **The rivals.** A rival's plans have every legal move, and no other. Each is rated as the rules above say: in full for the grounds that it would hold alone, at 60% to 90% for those in dispute, and for no haul after the twelfth round. So with the same grounds enclosed, more of them in dispute always makes a border worth less. No plan is rated above the first, or the same for less rope. That the Empire alone looks a move ahead is proved too, but each rival's own share, cost of rowing and number of hauls are only tested.
-- **A rival's turn.** Each opponent has the rival of its own name. Given a rival and a position, the page's reply is one move, which is that rival's first plan. Only that reply and the player's helm can play a move. That the reply is given the current opponent and position, and comes only on the rival's turn, is only tested.
-- **Saved games.** A replay starts from its sea, and plays the saved moves in order until one is refused. Saving a move keeps those that were accepted, and taking back drops just the last person's move and any rival's reply. Reading and writing the browser's storage are only tested.
-- **The atlas.** A game's record is the turns and rounds that were played. There's one plate for each round, in order, and the verdict gives both scores and names the nation with more fish, or a tie. The saved picture is painted from those rounds in that order, and that verdict is written on it. The nations' names, where things land on the sheet and how they look are only tested.
+- **The rivals.** A rival's plans have every legal move, and no other. Each is rated as the rules above say: in full for the grounds that it would hold alone, at 60% to 90% for those in dispute, and for no haul after the twelfth round. So if one of the grounds that it holds falls into dispute, the same border is always worth less. No plan is rated above the first, or the same for less rope. That the Empire alone looks a move ahead is proved too, but each rival's own share, cost of rowing and number of hauls are only tested.
+- **A rival's turn.** Each opponent has the rival of its own name. Given a rival and a position, the page chooses that rival's first plan. Only the rival's task and the player's helm can play a move, and it's either that choice or one that the rules have allowed. That both are given the current opponent and position, and that each moves once and only on its own turn, is only tested.
+- **Saved games.** A replay starts from its sea, and plays the saved moves in order until one is refused. Saving a move keeps those that were accepted, and taking back drops just the last person's move and any rival's reply. Every save goes through one function. That it keeps another tab's newer game is only tested, as is reading the browser's storage.
+- **The atlas.** A game's record is the turns and rounds that were played. There's one plate for each round, in order, and the verdict gives both scores and names the nation with more fish, or a tie. The saved picture is painted from those rounds in that order, and that verdict and each plate's title are written on it. The nations' names, the wording of the titles, where things land on the sheet and how they look are only tested.
 
-The claims about the page's reply and its picture rely on Stet's model of a page, which is experimental.
+The claims about the page's moves, its saves and its picture rely on Stet's model of a page, which is experimental.
 
 ## What's only tested
 
-- The rope's corners, against a separate model made of triangles, and the area of a few shapes.
+- The rope's corners and area, against a separate model made of triangles. That rounding never refuses a fleet that fits, by trying every fleet.
 - That a nation always has a legal move, by trying every fleet that the west could have. The east's are the same upside down. The page also checks that at run time, on each of a rival's turns.
 - That all 9,999 seas have 24 grounds on different points, and look the same from both sides.
 - That all 9,999 keep their layouts, by one fingerprint of them all, and that games saved on the first and the last still end with the same scores.
 - That rivals find wedges and prefer open water in set positions, and that each beats the one below it over three seas. Three whole games between them match those that a separate model played, move for move.
-- The rest of what the page does and shows. Tests in Chromium use the pointer, fingers and keys, interrupt moves, reload, and open a second tab. They read back each opponent's reply, the scoreboard, the gazette, the atlas and sample pixels of the maps.
-- The saved picture, which the tests decode. They find every boat on its thirteen maps, and see that its verdict changes with the opponent's name only when the opponent has won. They can't read its letters, so nothing checks the titles under its plates.
+- The rest of what the page does and shows. Tests in Chromium use the pointer, fingers and keys, hold keys down, interrupt moves, reload, and open a second tab or miss its saves. They read back each opponent's reply, the scoreboard, the gazette, the atlas and sample pixels of the maps.
+- The saved picture, which the tests decode. They find every boat on its thirteen maps, and see that its verdict changes with the opponent's name only when the opponent has won. They can't read its letters, so they see only that every plate has a title, and that the last one follows the last round.
 
 ## The code
 

@@ -64,8 +64,8 @@ pub spec fn rope_after(sea: Sea, side: Side, move: Move) -> Int {
   sea.fleet(side).after(move).rope_needed()
 }
 
-// Of two seas in which a nation encloses the same grounds, a rival values the one with more of them
-// in dispute lower. So it never takes disputed water for its own.
+// If some of the grounds that a nation holds fall into dispute, and nothing else changes, a rival
+// values the sea lower. So it never takes disputed water for its own.
 pub proof fn a_dispute_lowers_the_value(
   rival: Rival,
   calm: Sea,
