@@ -11,17 +11,6 @@ Drag a boat to a gold mark, or click the boat and then the mark. The chart and b
 
 It's written in Stet, whose pages are experimental. It has been tried only in Chromium.
 
-## Questions for the owner
-
-The brief doesn't settle these. Each says what's built, and then the alternative. The figures are from seas 1 to 200, with each rival playing against itself.
-
-1. **Should a rival get credit for water that it only spoils?** The brief has it subtract disputed water, and also search for wedges. It subtracts all of it, and then credits 60% to 90% back for the harm to you. So the Empire gives up fish of its own to spoil yours on about one move in eleven. With no credit, it would never drive a wedge on purpose.
-2. **Should a rival play its last move to win?** It rates that move like any other, so it passed up a win in 44 of the Duchy's 200 games, 5 of the Principality's and none of the Empire's. It could take the widest margin instead.
-3. **Should blue always move last?** It answers each move just before the haul, and since every sea is the same from both sides, it can copy red for a tie unless red rows to the very center. More than half of those games were ties. The nations could take turns to go first.
-4. **Should a game be harder to lose?** Taking back has no redo, a new game replaces a finished atlas with no warning, and a save that can't be read gives a fresh game with no notice. The page could keep the previous game, or ask first.
-5. **Are these three rules wanted?** A rope that's too short refuses the move, where it might have snapped. The rope grows, so that borders keep shifting. And shoals grow in peace, since with fixed values an overlap costs both sides the same, and the lead wouldn't depend on where the two nations meet.
-6. **Should a save hold its grounds?** It holds only the sea's number, and the layout comes from Stet's `shuffle`, which an upgrade could change. A test would then fail, and the old layouts would have to be kept. Saving the grounds would avoid that, but changes what's saved.
-
 ## The rules
 
 - In each of twelve rounds, the red Republic moves one boat, the blue nation moves one boat, and then both land their fish. Whoever lands more in all wins, and there can be a tie.
@@ -32,7 +21,11 @@ The brief doesn't settle these. Each says what's built, and then the alternative
 - A ground starts with one fish. It gains one after each round in which just one nation held it, up to three, and otherwise goes back to one.
 - A rival tries every legal move. It takes the fish that its rope would enclose and subtracts those in dispute, which gives its profit. Separately, it credits itself with 60% to 90% of the disputed fish for keeping them from you, and that's why it drives wedges. Of moves that it rates the same, it takes the one that needs the least rope, which keeps a wedge thin.
 - The Duchy counts one haul, and takes off a little for a long row. The Principality counts two hauls and the Empire three, as if the shoals grew in peace, but never one after the twelfth round. The Empire also adds the best move that it could make next, once the shoals have grown, as if you stayed still.
-- A game is saved as its sea's number and its moves, so a sea's layout must never change.
+- On the game's last move, a rival takes a move that wins, or failing that, one that ties. Among the moves with that result it chooses as always, by its rating and then by the least rope, so it doesn't chase a wider margin.
+- A ground that's under a boat gets a tag on every map, with its number and a fish in its holder's color. A disputed one is gray, and its fish is struck out.
+- A game is saved as its sea's number and its moves, so a sea's layout must never change. A saved move stays as it was played, and taking one back has no redo.
+- If the save can't be read, the page shows a fresh game and says so. The notice stays, and the save is left as it is, until the player moves or launches a game.
+- **New game** opens with the focus on the chosen opponent. It warns that it will abandon an unfinished game, or replace a finished game's atlas.
 - A tab only saves over the game that it shows. If another tab has changed the game first, this one shows that game, and drops its own move or take-back. **Launch** then has to be pressed again.
 - A shortcut acts once, however long its key is held. The arrows repeat.
 
