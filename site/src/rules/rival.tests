@@ -1,4 +1,5 @@
-import ./helpers { at, fleet_at, ground_at }
+import ./endgames
+import ./helpers { at, fleet_at, game_after, ground_at, move_named }
 import ./sea { Ground }
 import ./survey { SeaNumber }
 
@@ -108,4 +109,27 @@ test "a shortlist has each boat's best move, in the order of their ratings" {
   firsts = [0, 1, 2].filter_map(boat => moves.find_where(move => move.boat == boat))
   expect rival.shortlist(game) == firsts.sorted().map(i => moves[i])
   expect firsts.size == 3
+}
+
+// The rival's last move, and then the final scores, with the west's first.
+fn finish(rival: Rival, sea: SeaNumber, moves: Str) -> (Move, Int, Int) {
+  var game = game_after(sea, moves)
+  reply = rival.plans(game)[0].move
+  game.play(reply)
+  (reply, game.score(:west), game.score(:east))
+}
+
+test "a rival wins with its last move, though it rates a tie or a loss higher" {
+  expect finish(:principality, 65, endgames.on_sea_65) == (move_named("3B7"), 202, 203)
+  expect finish(:duchy, 80, endgames.on_sea_80) == (move_named("1C10"), 182, 183)
+}
+
+test "a rival that can't win with its last move ties" {
+  expect finish(:principality, 64, endgames.on_sea_64) == (move_named("3J1"), 281, 281)
+}
+
+test "a rival doesn't chase a wider margin" {
+  expect finish(:duchy, 41, endgames.on_sea_41) == (move_named("2K10"), 142, 160)
+  wider = game_after(41, "{endgames.on_sea_41} 1C8")
+  expect (wider.score(:west), wider.score(:east)) == (137, 157)
 }

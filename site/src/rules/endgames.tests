@@ -1,0 +1,13 @@
+// Games that have only blue's last move left to play.
+
+pub const on_sea_41 = "1G4 1G8 3E9 3I3 2A5 2M7 3E10 3I2 2A4 2L7 2A3 1D7 "
+  + "1H7 2L8 1I6 2L7 2D1 3J1 1J7 2J10 1K4 1D10 1L4"
+
+pub const on_sea_64 = "1G4 1G8 2B4 2K8 2C2 2K10 1H3 2K11 1I3 2K10 1I2 1E10 "
+  + "2C1 2L10 2B1 2K10 2A2 1C10 3E9 1D10 1J2 3K3 3I9"
+
+pub const on_sea_65 = "3G8 3G4 2C9 2K3 3H9 1K9 1C3 3F3 2B9 2L3 2C10 2K3 "
+  + "3I8 2K1 1C2 3E4 3I4 3E8 3I8 2G1 3K6 3C9 3K3"
+
+pub const on_sea_80 = "3F10 3H4 1E4 1J10 2A5 2M7 1G5 2M8 1H5 3G3 1I5 1H10 "
+  + "1H4 1G10 1H2 1G11 1I3 2L8 1K5 3F2 1J2 1F11 3H10"
