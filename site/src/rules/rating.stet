@@ -1,6 +1,7 @@
 // What a rival's rating of a move means, in the README's terms. The rivals' code is proved against
 // this, so the two mustn't be merged. Nothing here runs.
 import ./fleet { Move, Side }
+import ./game { Game }
 import ./grid { squared_distance }
 import ./moves { refusal }
 import ./rival { Rival }
@@ -62,6 +63,13 @@ pub spec fn is_rating(
 // Moves that are rated the same are told apart by this.
 pub spec fn rope_after(sea: Sea, side: Side, move: Move) -> Int {
   sea.fleet(side).after(move).rope_needed()
+}
+
+// The nation that's ahead once this move has been played. After the last move, that's the winner.
+pub spec fn leader_after(game: Game, move: Move) -> Side? {
+  var played = game
+  played.play(move) catch _ { return none }
+  played.leader()
 }
 
 // If some of the grounds that a nation holds fall into dispute, and nothing else changes, a rival

@@ -4,7 +4,7 @@ import ./fleet { Move, Side }
 import ./game { Game, rope_in_round, round_count }
 import ./grid { squared_distance }
 import ./moves { legal_moves, refusal }
-import ./rating { is_best_value, is_rating, rope_after, value }
+import ./rating { is_best_value, is_rating, leader_after, rope_after, value }
 import ./sea { Sea }
 
 // What a landed fish is worth to a rival.
@@ -100,6 +100,12 @@ pub fn Rival.plans(self, game: Game) -> List<Plan> {
   claim every plan in result {
     (plan.worth, -rope_after(game.sea, game.to_move(), plan.move))
       <= (result[0].worth, -rope_after(game.sea, game.to_move(), result[0].move))
+  }
+
+  // The last move is the east's. It never passes up a win, and only loses if every move does.
+  claim game.turns.size != 23 or every plan in result {
+    (chosen, other) = (leader_after(game, result[0].move), leader_after(game, plan.move))
+    (other != :east or chosen == :east) and (chosen != :west or other == :west)
   }
 
   if game.is_over() { return [] }
