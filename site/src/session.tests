@@ -3,6 +3,7 @@ import test_tabs { BrowserTab, css, open_tab, wait }
 import ./player {
   click_on, figures, guidance, open_first_visit, open_game, open_saved, row, save_of, start_game,
 }
+import ./rules/endgames
 
 with test_tabs
 
@@ -107,6 +108,22 @@ test "a game that was saved on the last sea still ends with the same score" {
     + "2A9 3F2 2A10 1K5 3G10 3C2 3H10 2M2 3I10 1J8 1D4 2M1"
   tab = open_saved("empire", moves, sea: 9999)
   expect tab.texts(css(".verdict")) == ["The Empire of Skiff prevails, by 247 fish to 217."]
+}
+
+test "a game that was saved before the rival's last move ends with its best result" {
+  set_time_limit(2m)
+  tab = open_saved("principality", endgames.on_sea_65, sea: 65)
+  wait(5s)
+  expect tab.texts(css(".verdict")) == ["The Principality of Pedalo prevails, by 203 fish to 202."]
+}
+
+test "a rival's last move that's already saved stays as it was played, though it lost" {
+  set_time_limit(2m)
+  moves = "{endgames.on_sea_80} 2M8"
+  tab = open_saved("duchy", moves, sea: 80)
+  wait(5s)
+  expect tab.texts(css(".verdict")) == ["The Republic of Rowboat prevails, by 185 fish to 184."]
+  expect tab.stored(:local, "voyage") == save_of("duchy", moves, sea: 80)
 }
 
 test "random clicks, keys and reloads never break the page" {

@@ -72,6 +72,14 @@ pub spec fn leader_after(game: Game, move: Move) -> Side? {
   played.leader()
 }
 
+// This comes before any rating: a last move counts 1 if it wins for the east, 0 if it ties and -1
+// if it loses. It sets no earlier move apart from another.
+pub spec fn finish_of(game: Game, move: Move) -> Int {
+  if game.turns.size != 23 { return 0 }
+  winner = leader_after(game, move)
+  if winner == :east { 1 } else if winner == :west { -1 } else { 0 }
+}
+
 // If some of the grounds that a nation holds fall into dispute, and nothing else changes, a rival
 // values the sea lower. So it never takes disputed water for its own.
 pub proof fn a_dispute_lowers_the_value(

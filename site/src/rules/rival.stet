@@ -4,7 +4,7 @@ import ./fleet { Move, Side }
 import ./game { Game, rope_in_round, round_count }
 import ./grid { squared_distance }
 import ./moves { legal_moves, refusal }
-import ./rating { is_best_value, is_rating, leader_after, rope_after, value }
+import ./rating { finish_of, is_best_value, is_rating, leader_after, rope_after, value }
 import ./sea { Sea }
 
 // What a landed fish is worth to a rival.
@@ -66,15 +66,16 @@ fn Rival.rank(self, sea: Sea, side: Side, round: Int) -> List<Plan> {
   claim every plan in result { refusal(sea, side, plan.move, rope_in_round(round)) is none }
   claim result.size == legal_moves(sea, side, rope_in_round(round)).size
   claim every plan in result { plan.worth == @rate(sea, side, round, plan.move) }
-  claim every plan in result { plan.worth <= result[0].worth }
   claim every move: Move {
     refusal(sea, side, move, rope_in_round(round)) is not none
       or any plan in result { plan.move == move }
   }
 
-  claim every plan in result {
-    plan.worth < result[0].worth
-      or rope_after(sea, side, result[0].move) <= rope_after(sea, side, plan.move)
+  claim every later in 0..result.size {
+    every earlier in 0..later {
+      (result[later].worth, -rope_after(sea, side, result[later].move))
+        <= (result[earlier].worth, -rope_after(sea, side, result[earlier].move))
+    }
   }
 
   legal = legal_moves(sea, side, rope_in_round(round))
@@ -92,14 +93,16 @@ pub fn Rival.plans(self, game: Game) -> List<Plan> {
     is_rating(self, game.sea, game.to_move(), game.round(), plan.move, plan.worth)
   }
 
-  // No legal move is overlooked, and none is better than the first, or as good for less rope.
+  // No legal move is overlooked. None is better than the first, going by how it finishes the game,
+  // then by its rating, and then by the least rope.
   claim every move: Move {
     game.refusal(move) is not none or any plan in result { plan.move == move }
   }
 
   claim every plan in result {
-    (plan.worth, -rope_after(game.sea, game.to_move(), plan.move))
-      <= (result[0].worth, -rope_after(game.sea, game.to_move(), result[0].move))
+    (side, first) = (game.to_move(), result[0])
+    (finish_of(game, plan.move), plan.worth, -rope_after(game.sea, side, plan.move))
+      <= (finish_of(game, first.move), first.worth, -rope_after(game.sea, side, first.move))
   }
 
   // The last move is the east's. It never passes up a win, and only loses if every move does.
@@ -109,7 +112,19 @@ pub fn Rival.plans(self, game: Game) -> List<Plan> {
   }
 
   if game.is_over() { return [] }
-  @rank(game.sea, game.to_move(), game.round())
+  var plans = @rank(game.sea, game.to_move(), game.round())
+  if game.turns.size == 2 * round_count - 1 {
+    // The sort is stable, so moves with the same outcome stay as they were ranked.
+    lead = game.score(:east) - game.score(:west)
+    plans.sort_by(plan => -outcome(lead, game.sea.after(:east, plan.move)))
+  }
+
+  plans
+}
+
+// 1 if the east wins, 0 if it ties and -1 if it loses, given its lead before the last haul.
+fn outcome(lead: Int, last: Sea) -> Int {
+  (lead + last.haul(:east) - last.haul(:west)).clamp(-1, 1)
 }
 
 // Its best move with each boat that can be rowed, with its choice first.
