@@ -39,7 +39,7 @@ These hold for every input, in calls that return.
 - **Turns.** A move is accepted exactly when the game isn't over, and the point is free, in reach and within the rope. It moves that one boat and no other vessel, and passes the turn. A refused move changes nothing. There are at most 24 turns, and no two vessels ever share a point. Being on a grid point is part of a vessel's type.
 - **The rope.** It's 16 leagues long in the first round and gains one in each, and no fleet ever needs more than it has, even at the start. What a fleet needs is the length of the border around the very waters that score, with each side rounded up to a millionth of a league. Waters that are only a line have two sides, out and back. The border that's drawn, and its area, are only tested.
 - **The rivals.** A rival's plans have every legal move, and no other. Each is rated as the rules above say: in full for the grounds that it would hold alone, at 60% to 90% for those in dispute, and for no haul after the twelfth round. So if one of the grounds that it holds falls into dispute, the same border is always worth less. On the game's last move, the first plan wins if any legal move does, and loses only if they all do. No plan is rated above the first, or the same for less rope, unless it's a last move with a worse result. That the Empire alone looks a move ahead is proved too, but each rival's own share, cost of rowing and number of hauls are only tested.
-- **A rival's turn.** Each opponent has the rival of its own name. Given a rival and a position, the page chooses that rival's first plan. Only the rival's task and the player's helm can play a move, and it's either that choice or one that the rules have allowed. That both are given the current opponent and position, and that each moves once and only on its own turn, is only tested.
+- **A rival's turn.** Each opponent has the rival of its own name. Given a rival and a position, the page chooses that rival's first plan. Only the rival's task and the player's helm can play a move, and it's either that choice or one that the rules have allowed. A reply plays exactly one move unless it's stopped first, as by a take-back, and never more. That both are given the current opponent and position, that each starts only on its own turn, and that the helm moves once, is only tested.
 - **Saved games.** A replay starts from its sea, and plays the saved moves in order until one is refused. Saving a move keeps those that were accepted, and taking back drops just the last person's move and any rival's reply. Every save goes through one function. That it keeps another tab's newer game is only tested, as is reading the browser's storage.
 - **The atlas.** A game's record is the turns and rounds that were played. There's one plate for each round, in order, and the verdict gives both scores and names the nation with more fish, or a tie. The saved picture is painted from those rounds in that order, and that verdict and each plate's title are written on it. The nations' names, the wording of the titles, where things land on the sheet and how they look are only tested.
 

@@ -14,7 +14,7 @@ import ./views/scoreboard { Scoreboard }
 
 // A move is only made by a player at the helm, once the rules have allowed it, or by the rival's
 // task, with what `ponder` chose. That function claims that it's the rival's best.
-claim never uses session.play except [helm.confirm, session.play_rival]
+claim never uses session.play except [helm.confirm, session.take_rivals_turn]
 
 claim before session.play(move) {
   Game.refusal(move: move) returned none or session.ponder returned move

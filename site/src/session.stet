@@ -1,4 +1,5 @@
 // The game that's being played. It's saved after every move, and is the same in every tab.
+import json
 import storage
 import ./rules/fleet { Move }
 import ./rules/game { Game }
@@ -11,11 +12,17 @@ import ./words/nations { Opponent }
 const rowing_time = 650ms
 const hauling_time = 1400ms
 
-live saved = storage.slot(
-  "voyage",
-  Voyage { sea: 1, opponent: :principality },
-  on.outside_change: stop_playing_out(),
-)
+const save_key = "voyage"
+const first_voyage = Voyage { sea: 1, opponent: :principality }
+
+live saved = storage.slot(save_key, first_voyage, on.outside_change: follow_other_tab())
+
+// What the browser held when this tab last saved, or heard from another. The tab is ahead of it
+// while saves are failing.
+var last_stored = stored()
+
+// Whether a save has found a newer game from another tab.
+var is_behind = false
 
 pub live voyage = @saved.value
 pub live opponent = @voyage.opponent
@@ -48,18 +55,40 @@ fn fraction_of(whole: Duration, since: MonotonicTime) -> F64 {
   min(F64((Clock.monotonic() - since).ms()) / F64(whole.ms()), 1.0)
 }
 
+fn stored() -> Voyage {
+  text = Storage.get(:local, save_key) else return first_voyage
+  json.try_decode<Voyage>(text) else first_voyage
+}
+
 // Saves in place of the game that this tab shows. If another tab has changed that game and this one
 // hasn't heard yet, it keeps and shows the other tab's, and returns false.
 fn save(next: Voyage) -> Bool {
-  shown = @voyage
-  @saved.change(newest => {
-    if newest != shown { return false }
-    newest = next
-    true
-  })
+  newest = stored()
+  @is_behind = newest != @voyage and newest != @last_stored
+  if @is_behind { return false }
+  @saved.set(next)
+  @last_stored = stored()
+  true
+}
+
+// `save` can't call the slot's `read_again` or `change` itself. Either may run a handler, and the
+// prover can't count a rival's moves across that.
+task catch_up {
+  run while @is_behind
+
+  @saved.read_again()
+  @is_behind = false
+}
+
+fn follow_other_tab() {
+  @last_stored = @voyage
+  stop_playing_out()
 }
 
 pub fn play(move: Move) {
+  claim save.calls.size == 1 and Voyage.with_move.calls.size == 1
+  claim before save(next) { Voyage.with_move(move: move) returned next }
+
   ends_round = @game.to_move() == :east
   if save(@voyage.with_move(move)) { row_out(ends_round) }
 }
@@ -96,12 +125,19 @@ pub fn start(sea: SeaNumber, against: Opponent) -> Bool {
   save(Voyage { sea, opponent: against })
 }
 
-task play_rival {
+task take_rivals_turn {
   run while @awaits_rival
   restart on @voyage
 
+  // It plays none if it's stopped first, as it is by a take-back.
+  claim play.calls.size <= 1
+
   @pondered = none
-  rival = @opponent.rival else return
+  await play_rival(@opponent.rival else return)
+}
+
+fn play_rival(rival: Rival) {
+  claim play.calls.size == 1
 
   // A hidden tab gets no frames, so it leaves the reply to the tab that's being played in.
   _ = await Window.next_frame()

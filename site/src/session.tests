@@ -137,6 +137,14 @@ fn saved_game(tab: BrowserTab) -> Voyage {
   json.decode<Voyage>(tab.stored(:local, "voyage") else panic("nothing is saved"))
 }
 
+test "every rival answers a move with exactly one of its own" {
+  set_time_limit(2m)
+  tab = open_saved(each("duchy", "principality", "empire"), "")
+  row(tab, "C4", "E2")
+  wait(8s)
+  expect saved_game(tab).moves.size == 2 and saved_game(tab).game().turns.size == 2
+}
+
 // The tab shows one round against the Duchy, while another tab has played on to the end of the
 // third. A browser tells a tab of a save later, and a frozen tab may never hear of it.
 fn open_behind() -> BrowserTab {
@@ -177,6 +185,29 @@ test "a tab only ever saves over the game that it shows, and otherwise catches u
   wait(2s)
   expect saved_game(tab) == json.decode<Voyage>(newest)
   expect tab.texts(css(".rounds h2")) == [round]
+}
+
+test "a tab catches up however it came by its game, even with one that it has shown before" {
+  set_time_limit(2m)
+  tab = open_saved("kingdom", "1E2 1I10")
+  if each(true, false) {
+    row(tab, "C8", "F6")
+  } else {
+    tab.store(:local, "voyage", save_of("kingdom", "1E2 1I10 3F6"))
+  }
+
+  if each(true, false) { tab.reload() }
+  tab.store(:local, "voyage", save_of("kingdom", "1E2 1I10"), is_heard: false)
+  row(tab, "K4", "J4")
+  expect tab.stored(:local, "voyage") == save_of("kingdom", "1E2 1I10")
+  expect guidance(tab) == "Your move, Republic. Pick a boat, or drag one."
+}
+
+test "a reply that's dropped doesn't stall a newer game that awaits the rival too" {
+  tab = open_saved("duchy", "1E2")
+  tab.store(:local, "voyage", save_of("duchy", "1E2 1I10 3F6"), is_heard: false)
+  wait(5s)
+  expect saved_game(tab) == json.decode<Voyage>(save_of("duchy", "1E2 1I10 3F6 3J4"))
 }
 
 test "a tab that's behind warns of the newer game before a new one replaces it" {
