@@ -1,5 +1,5 @@
 import json
-import test_tabs { BrowserTab, css, open_tab, wait }
+import test_tabs { BrowserTab, css, open_tab, role, wait }
 import ./player {
   click_on, figures, guidance, open_first_visit, open_game, open_saved, row, save_of, start_game,
 }
@@ -253,3 +253,28 @@ test "whatever is typed for a sea, either Launch starts that sea or the dialog s
     if is_sea { expect saved_game(tab).sea == sea }
   }
 }
+
+const notice = "Your saved game couldn't be read, so this is a new one."
+const cut_short = `{"sea": 77, "opponent": "empire", "moves": [{"boat": 0,`
+
+fn open_unreadable(text: Str) -> BrowserTab {
+  tab = open_first_visit()
+  tab.store(:local, "voyage", text, is_heard: false)
+  tab.reload()
+  tab
+}
+
+test "a save that can't be read has a notice until the player moves" {
+  set_time_limit(2m)
+  tab = open_unreadable(cut_short)
+  expect tab.is_visible(notice) and tab.texts(role(:alert)).has(notice)
+  expect tab.is_visible("Round 1 of 12")
+  tab.reload()
+  expect tab.is_visible(notice) and tab.stored(:local, "voyage") == cut_short
+  row(tab, "C4", "E2")
+  expect not tab.is_visible(notice) and saved_game(tab).sea == 1
+  tab.reload()
+  expect not tab.is_visible(notice)
+}
+
+test "a first visit has no notice" { expect not open_first_visit().is_visible(notice) }
