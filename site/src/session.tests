@@ -1,5 +1,6 @@
 import json
 import test_tabs { BrowserTab, css, open_tab, role, wait }
+import ./commands
 import ./player {
   click_on, figures, guidance, open_first_visit, open_game, open_saved, row, save_of, start_game,
 }
@@ -278,3 +279,41 @@ test "a save that can't be read has a notice until the player moves" {
 }
 
 test "a first visit has no notice" { expect not open_first_visit().is_visible(notice) }
+
+test "whatever can't be read, nothing but a move or a launch replaces it or ends the notice" {
+  set_time_limit(3m)
+  text =
+    each(cut_short, "", "null", `{"sea": 0, "opponent": "duchy"}`, `{"sea": 1, "opponent": "navy"}`)
+  tab = open_unreadable(text)
+  always(
+    () => tab.stored(:local, "voyage") == text,
+    () => {
+      for command in commands.all {
+        tab.press(command.keys)
+        tab.press("escape")
+      }
+
+      // That's too far, so it isn't a move.
+      row(tab, "C4", "H4")
+    },
+  )
+
+  expect tab.is_visible(notice)
+}
+
+test "any move or launch ends the notice, even one that changes nothing or can't be saved" {
+  set_time_limit(3m)
+  tab = open_unreadable(cut_short)
+  is_full = each(false, true)
+  tab.set_storage_full(is_full)
+  match each(0, 1, 2) {
+    0 => row(tab, "C4", "E2")
+    1 => start_game(tab, "Empire of Skiff", "7")
+    else => start_game(tab, "Principality of Pedalo", "1")
+  }
+
+  expect not tab.is_visible(notice) and tab.count(css("dialog")) == 0
+  expect (tab.stored(:local, "voyage") == cut_short) == is_full
+  tab.reload()
+  expect tab.is_visible(notice) == is_full
+}
