@@ -23,9 +23,12 @@ canvas { display: block; width: 100%; aspect-ratio: 860 / 740 }
 .west { --nation: #b02f20 }
 .east { --nation: #263e96 }
 
+.lost-game { padding: 0.4rem 1rem; font-weight: bold; line-height: 1.25; text-align: center; background: var(--gold); color: var(--ink) }
+.lost-game + .game { --notice-height: 2.05rem }
+
 /* The chart is as large as the window's height allows, and the rest stands beside it. */
 .game {
-  --chart-width: max(22rem, (100dvh - 6rem) * 860 / 740);
+  --chart-width: max(22rem, (100dvh - 6rem - var(--notice-height, 0rem)) * 860 / 740);
   display: grid;
   grid-template:
     "sea masthead" auto

@@ -24,6 +24,10 @@ var last_stored = stored()
 // Whether a save has found a newer game from another tab.
 var is_behind = false
 
+// A move or a launch ends the notice of a lost game, even if the storage is too full to take it.
+var has_moved_on = false
+pub live has_lost_game = @saved.is_unreadable and not @has_moved_on
+
 pub live voyage = @saved.value
 pub live opponent = @voyage.opponent
 
@@ -67,7 +71,13 @@ fn save(next: Voyage) -> Bool {
   @is_behind = newest != @voyage and newest != @last_stored
   if @is_behind { return false }
   @saved.set(next)
-  @last_stored = stored()
+
+  // The slot sees no change in launching the game that stands in for a save that it can't read.
+  if @saved.is_unreadable and next == first_voyage {
+    _ = Storage.set(:local, save_key, json.encode(next))
+  }
+
+  (@last_stored, @has_moved_on) = (stored(), true)
   true
 }
 
@@ -81,7 +91,7 @@ task catch_up {
 }
 
 fn follow_other_tab() {
-  @last_stored = @voyage
+  (@last_stored, @has_moved_on) = (@voyage, false)
   stop_playing_out()
 }
 
@@ -114,6 +124,8 @@ fn stop_playing_out() {
 }
 
 pub fn take_back() {
+  // There's nothing to take back then, and saving would replace what can't be read.
+  if @has_lost_game { return }
   stop_playing_out()
   _ = save(@voyage.taken_back())
 }

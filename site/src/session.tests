@@ -317,3 +317,20 @@ test "any move or launch ends the notice, even one that changes nothing or can't
   tab.reload()
   expect tab.is_visible(notice) == is_full
 }
+
+test "every tab's notice follows the save, and none erases a game that has replaced it" {
+  set_time_limit(2m)
+  tab = open_unreadable(cut_short)
+  other = open_first_visit()
+  expect other.is_visible(notice)
+  start_game(tab, "Principality of Pedalo", "1")
+  expect not other.is_visible(notice)
+  other.close()
+
+  tab.store(:local, "voyage", cut_short)
+  expect tab.is_visible(notice)
+  tab.store(:local, "voyage", save_of("duchy", "1E2 1I10"), is_heard: false)
+  row(tab, "A6", "B6")
+  expect tab.stored(:local, "voyage") == save_of("duchy", "1E2 1I10")
+  expect tab.is_visible("Round 2 of 12") and not tab.is_visible(notice)
+}
