@@ -1,8 +1,11 @@
-import test_tabs { BrowserTab, css }
-import ../player { figures, open_first_visit, open_saved }
+import test_tabs { BrowserTab, css, wait }
+import ../player { click_on, figures, open_first_visit, open_saved, save_of }
 import ../rules/endgames
 
 with test_tabs
+
+const abandons = "This abandons the game that you’re playing."
+const replaces = "This replaces your atlas. Save it as a picture first if you want to keep it."
 
 fn warnings(tab: BrowserTab) -> List<Text> { tab.texts(css("dialog .warning")) }
 
@@ -10,8 +13,7 @@ test "over a finished game the dialog warns of losing the atlas, which Cancel ke
   set_time_limit(2m)
   tab = open_saved("principality", "{endgames.on_sea_65} 3B7", sea: 65)
   tab.click("New game")
-  expect warnings(tab)
-    == ["This replaces your atlas. Save it as a picture first if you want to keep it."]
+  expect warnings(tab) == [replaces]
   tab.click("Cancel")
   tab.reload()
   expect tab.texts(css(".verdict")) == ["The Principality of Pedalo prevails, by 203 fish to 202."]
@@ -23,4 +25,44 @@ test "Space doesn't change the opponent on a first visit" {
   tab.press("space")
   tab.click("Launch")
   expect figures(tab, "h3")[1] == "Principality of Pedalo"
+}
+
+test "after any number of moves, the dialog warns of just what a launch would lose" {
+  set_time_limit(3m)
+  moves = "{endgames.on_sea_65} 3B7"
+  tab = open_first_visit()
+  tab.click("New game")
+  for count in 0..=24 {
+    played = moves.words().list()[..count].join(" ")
+    tab.store(:local, "voyage", save_of("kingdom", played, sea: 65))
+    expect warnings(tab).join(" ") == match count {
+      0 => ""
+      24 => replaces
+      else => abandons
+    }
+  }
+}
+
+test "a move that's still under way counts for the warning" {
+  set_time_limit(2m)
+  (played, from, to, warning) =
+    each(("", "C8", "G8", abandons), (endgames.on_sea_65, "C9", "B7", replaces))
+  tab = open_saved("kingdom", played, sea: 65)
+  click_on(tab, from)
+  click_on(tab, to)
+  tab.press("n")
+  expect warnings(tab) == [warning]
+  wait(3s)
+  expect warnings(tab) == [warning] and tab.is_focused(css("input[value=kingdom]"))
+}
+
+test "the dialog opens with the focus on the chosen opponent, by its button or its key" {
+  set_time_limit(2m)
+  chosen = Opponent.all[each(0..Opponent.all.size)].name
+  tab = open_saved(chosen, "")
+  if each(true, false) { tab.click("New game") } else { tab.press("n") }
+  radio = css("input[value={chosen}]")
+  expect tab.is_focused(radio)
+  tab.press("space")
+  expect tab.is_checked(radio)
 }
