@@ -8,6 +8,9 @@ pub view NewGame(on.close) {
   var opponent = session.opponent
   var sea: SeaNumber? = 1 + Random.below(last_sea)
 
+  // This includes a move that's still under way.
+  live replaced = session.voyage.game()
+
   fn start() {
     if session.start(@sea else return, @opponent) { on.close() }
   }
@@ -24,6 +27,7 @@ pub view NewGame(on.close) {
               name="opponent"
               value={choice.name}
               checked={@opponent == choice}
+              autofocus={@opponent == choice}
               on.change={@opponent = choice}
             />
             <span><b>{choice.full_name(:east)}</b><small>{choice.reputation()}</small></span>
@@ -40,7 +44,11 @@ pub view NewGame(on.close) {
       if @sea is none {
         <p class="warning" role="alert">"Choose a sea from 1 to {last_sea}."</p>
       }
-      if not session.game.turns.is_empty() and not session.game.is_over() {
+      if @replaced.is_over() {
+        <p class="warning">
+          "This replaces your atlas. Save it as a picture first if you want to keep it."
+        </p>
+      } else if not @replaced.turns.is_empty() {
         <p class="warning">"This abandons the game that you’re playing."</p>
       }
       <footer>
