@@ -1,0 +1,47 @@
+import test_tabs { BrowserTab, TestColor, wait }
+import ../player { chart, open_saved, pixel }
+
+with test_tabs
+
+fn ink_name(found: TestColor) -> Text? {
+  inks = [("red", 190, 52, 36), ("blue", 38, 62, 150), ("gray", 133, 122, 102)]
+  inks.first_where(((_, r, g, b)) => {
+    (found.r - r).abs() + (found.g - g).abs() + (found.b - b).abs() < 40
+  })?.0
+}
+
+// Whether the tag below a point is a row of this many fish, each with the tag's cream on both
+// sides. A fish is looked at below its middle, where a strike doesn't cross it.
+fn has_tag(tab: BrowserTab, map: Str, name: Str, count: Int, paint: Str) -> Bool {
+  (x, y) = pixel(tab, map, name)
+  scale = tab.bounding_box(map).width / 860.0
+  half_fish = if count == 1 { 16.5 } else { 12.0 }
+  for step in 0..=2 * count {
+    (dx, dy) = (half_fish * F64(step - count), 25.0)
+    if step % 2 == 0 {
+      gap = tab.color_at(map, x + dx * scale, y + dy * scale)
+      if gap.r < 240 or gap.b < 225 { return false }
+    } else if ink_name(tab.color_at(map, x + (dx + 2.0) * scale, y + (dy + 2.0) * scale)) != paint {
+      return false
+    }
+  }
+
+  true
+}
+
+fn fish_on_tag(tab: BrowserTab, map: Str, name: Str, paint: Str) -> Int {
+  [3, 2, 1].first_where(count => has_tag(tab, map, name, count, paint)) else 0
+}
+
+const on_sea_77 =
+  "1E2 1I10 3E8 3I4 1E1 3I3 1F1 3I4 1E1 3I2 1F1 3G3 3F9 3G2 3G9 1G10 3H9 2M4 1H1 3E2"
+
+test "a ground under a boat is tagged with its fish, on a desktop and on a phone" {
+  set_time_limit(2m)
+  tab = open_saved("principality", on_sea_77, sea: 77)
+  (width, ratio) = each((1280, 2.0), (390, 3.0))
+  tab.resize(width, 800, pixel_ratio: ratio)
+  wait(1s)
+  expect fish_on_tag(tab, chart(), "G10", "blue") == 3
+  expect fish_on_tag(tab, chart(), "H9", "gray") == 1
+}
