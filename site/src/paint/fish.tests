@@ -1,5 +1,6 @@
-import test_tabs { BrowserTab, TestColor, wait }
+import test_tabs { BrowserTab, TestColor, css, wait }
 import ../player { chart, open_saved, pixel }
+import ../rules/helpers { game_after }
 
 with test_tabs
 
@@ -44,4 +45,47 @@ test "a ground under a boat is tagged with its fish, on a desktop and on a phone
   wait(1s)
   expect fish_on_tag(tab, chart(), "G10", "blue") == 3
   expect fish_on_tag(tab, chart(), "H9", "gray") == 1
+}
+
+// Reads every tag on a map, and returns the number and color of the fish on each.
+fn check_tags(tab: BrowserTab, map: Str, sea: Sea) -> List<(Int, Text)> {
+  sea.grounds.filter(ground => sea.is_occupied(ground.at)).map(ground => {
+    paint: Text = match sea.status(ground.at) {
+      :held(:west) => "red"
+      :held(:east) => "blue"
+      else => "gray"
+    }
+
+    expect fish_on_tag(tab, map, ground.at.name(), paint) == ground.shoal
+
+    // A strike passes just above each fish's head.
+    (x, y) = pixel(tab, map, ground.at.name())
+    scale = tab.bounding_box(map).width / 860.0
+    for i in 0..ground.shoal {
+      dx = F64(24 * i - 12 * (ground.shoal - 1) + 7)
+      expect (tab.color_at(map, x + dx * scale, y + 18.0 * scale).g < 128) == (paint == "gray")
+    }
+
+    (Int(ground.shoal), paint)
+  })
+}
+
+test "every tag in an atlas has its ground's fish, in the holder's color or struck out" {
+  set_time_limit(3m)
+  moves = "1E2 1I10 3F6 3H6 2A4 2M8 3I6 3F6 3J4 3E5 1G1 2M9 "
+    + "3I7 1G11 2A3 3G3 3G9 3E5 3J8 3D4 1I1 1E11 3I9 3G5"
+  game = game_after(1, moves)
+  tab = open_saved("duchy", moves)
+  tab.resize(1280, 800, pixel_ratio: 3.0)
+  tab.set_reduced_motion(true)
+  tab.reload()
+  wait(1s)
+  var seen = check_tags(tab, css(".frontispiece canvas"), game.rounds[11])
+  expect not seen.is_empty()
+  for i, sea in game.rounds {
+    seen += check_tags(tab, css(".plate:nth-child({i + 1}) canvas"), sea)
+  }
+
+  // This game has each number of fish in each color.
+  expect Set.of(seen).size == 9
 }
