@@ -22,7 +22,7 @@ It's written in Stet, whose pages are experimental. It has been tried only in Ch
 - A rival tries every legal move. It takes the fish that its rope would enclose and subtracts those in dispute, which gives its profit. Separately, it credits itself with 60% to 90% of the disputed fish for keeping them from you, and that's why it drives wedges. Of moves that it rates the same, it takes the one that needs the least rope, which keeps a wedge thin.
 - The Duchy counts one haul, and takes off a little for a long row. The Principality counts two hauls and the Empire three, as if the shoals grew in peace, but never one after the twelfth round. The Empire also adds the best move that it could make next, once the shoals have grown, as if you stayed still.
 - On the game's last move, a rival takes a move that wins, or failing that, one that ties. Among the moves with that result it chooses as always, by its rating and then by the least rope, so it doesn't chase a wider margin.
-- A ground that's under a boat gets a tag on every map, with its number and a fish in its holder's color. A disputed one is gray, and its fish is struck out.
+- A ground that's under a boat gets a tag on every map, which shows each of its fish in the holder's color, and no numeral. Disputed fish are gray and struck out.
 - A game is saved as its sea's number and its moves, so a sea's layout must never change. A saved move stays as it was played, and taking one back has no redo.
 - If the save can't be read, the page shows a fresh game and says so. The notice stays, and the save is left as it is, until the player moves or launches a game.
 - **New game** opens with the focus on the chosen opponent. It warns that it will abandon an unfinished game, or replace a finished game's atlas.

@@ -28,17 +28,30 @@ fn paint_grounds(pen: Pen, sea: Sea, seconds: F64) {
   }
 }
 
-// A vessel hides the ground that it's on, so that one gets a small tag with its number of fish.
+// A vessel hides the ground that it's on, so its fish go in a row on a tag below the hull. They're
+// drawn one by one, since a numeral there would pass for the boat's number.
 fn paint_tags(pen: Pen, sea: Sea) {
   for ground in sea.grounds {
     if not sea.is_occupied(ground.at) { continue }
-    status = sea.status(ground.at)
-    at = spot_of(ground.at).away(0.8, 31.0)
-    trace_circle(pen, at, 11.0)
-    fill(pen, "#fffaf0")
-    stroke(pen, color_of(status), 2.0)
-    write(pen, "{ground.shoal}", Spot { ..at, y: at.y + 1.0 }, "bold 16px", color_of(status))
-    if status == :disputed { strike_out(pen, at, 11.0) }
+    paint_tag(pen, ground, sea.status(ground.at))
+  }
+}
+
+fn paint_tag(pen: Pen, ground: Ground, status: Status) {
+  boat = spot_of(ground.at)
+  center = Spot { ..boat, y: boat.y + 25.0 }
+  size = if ground.shoal == 1 { 1.1 } else { 0.8 }
+  spacing = 30.0 * size
+  width = spacing * F64(ground.shoal) + 10.0
+  pen.begin_path()
+  pen.round_rect(center.x - width / 2.0, center.y - 11.0, width, 22, 11)
+  fill(pen, "#fffaf0")
+  stroke(pen, color_of(status), 1.8)
+  for i in 0..ground.shoal {
+    column = F64(i) - F64(ground.shoal - 1) / 2.0
+    at = Spot { ..center, x: center.x + spacing * column }
+    paint_fish(pen, at, size, 1.0, color_of(status))
+    if status == :disputed { strike_out(pen, at, 14.0) }
   }
 }
 

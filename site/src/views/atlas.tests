@@ -218,8 +218,8 @@ test "a ground that's under a boat has its tag on the large map, as it does on a
   tab = open_atlas()
   wait(7s)
 
-  // The Duchy's last move ends on the ground at G5. A tag is nearly white beside its number.
+  // The Duchy's last move ends on the ground at G5. A tag is nearly white beside its fish.
   for map in [css(".plate:nth-child(12) canvas"), css(".frontispiece canvas")] {
-    expect color_near(tab, "G5", 28.0, 24.5, target: map).b > 220
+    expect color_near(tab, "G5", 17.5, 25.0, target: map).b > 220
   }
 }
