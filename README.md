@@ -52,6 +52,9 @@ The claims about the page's moves, its saves and its picture rely on Stet's mode
 - That all 9,999 seas have 24 grounds on different points, and look the same from both sides.
 - That all 9,999 keep their layouts, by one fingerprint of them all, and that games saved on the first and the last still end with the same scores.
 - That rivals find wedges and prefer open water in set positions, and that each beats the one below it over three seas. Three whole games between them match those that a separate model played, move for move.
+- The notice of a save that can't be read, and that only a move or a launch replaces that save. The notice is an alert, but no screen reader has been tried.
+- The New game dialog's warning after each move of a game, and its focus for each opponent.
+- The tags under boats, by counting the fish on every one in an atlas, and on the chart at a desktop's width and a phone's.
 - The rest of what the page does and shows. Tests in Chromium use the pointer, fingers and keys, hold keys down, interrupt moves, reload, and open a second tab or miss its saves. They read back each opponent's reply, the scoreboard, the gazette, the atlas and sample pixels of the maps.
 - The saved picture, which the tests decode. They find every boat on its thirteen maps, and see that its verdict changes with the opponent's name only when the opponent has won. They can't read its letters, so they see only that every plate has a title, and that the last one follows the last round.
 

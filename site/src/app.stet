@@ -36,7 +36,9 @@ view Page() {
 
   <div class="page light" on.keydown={obey(event)}>
     if session.has_lost_game {
-      <p class="lost-game" role="alert">"Your saved game couldn't be read, so this is a new one."</p>
+      <p class="lost-game" role="alert">
+        "Your saved game couldn't be read, so this is a new one."
+      </p>
     }
     if session.shows_atlas {
       <div class="binding">
