@@ -29,6 +29,17 @@ It's written in Stet, whose pages are experimental. It has been tried only in Ch
 - A tab only saves over the game that it shows. If another tab has changed the game first, this one shows that game, and drops its own move or take-back. **Launch** then has to be pressed again.
 - A shortcut acts once, however long its key is held. The arrows repeat.
 
+### The Admiralty
+
+Looking out, asking and holding an inquiry never move a boat or change the saved game.
+
+- **The lookout** is turned on and off by its button or L. It starts off, and the browser remembers the choice apart from the game. It shows on a person's turn, and at no other time. It goes by the move that's previewed or, with no legal move in hand, by the boats as they stand.
+- A ground is in danger if the mover holds it alone, and the other nation could dispute it by one legal move on its next turn. A haul follows blue's move, so blue's dangers go by the next round's shoals and rope, and in round 12 it has none. They're listed by column and then by row.
+- The worst wedge is the move that would spoil the most of those fish. Ties go to the least rope, then the lowest boat, the northmost point and the westmost. Rope is measured as it is for a move, with each side rounded up to a millionth of a league.
+- **Counsel,** from **Ask the Admiral** or H, is the move that the Empire would choose in the mover's place. It's named, picked and aimed, and Enter rows it. Its words and its mark stay until the position changes. The pointer aims that boat as it does any other, and when it leaves the chart the aim goes back to the counsel. Asking does nothing unless it's a person's turn.
+- **The inquiry** is offered by the atlas of a game that was lost or tied against a rival. It finds the latest round from which red would have won by following counsel to the end, against the rival's real replies. A tie isn't a win. It stops if the game changes, and its finding isn't saved.
+- Returning to that round first warns that it replaces the atlas. It drops every move from red's in that round onward, and saves as a take-back does.
+
 ## What's proved
 
 These hold for every input, in calls that return.
