@@ -1,4 +1,4 @@
-// Games that have only blue's last move left to play.
+// Games that are nearly over. The constants have only blue's last move left to play.
 
 pub const on_sea_41 = "1G4 1G8 3E9 3I3 2A5 2M7 3E10 3I2 2A4 2L7 2A3 1D7 "
   + "1H7 2L8 1I6 2L7 2D1 3J1 1J7 2J10 1K4 1D10 1L4"
@@ -11,3 +11,10 @@ pub const on_sea_65 = "3G8 3G4 2C9 2K3 3H9 1K9 1C3 3F3 2B9 2L3 2C10 2K3 "
 
 pub const on_sea_80 = "3F10 3H4 1E4 1J10 2A5 2M7 1G5 2M8 1H5 3G3 1I5 1H10 "
   + "1H4 1G10 1H2 1G11 1I3 2L8 1K5 3F2 1J2 1F11 3H10"
+
+// The first so many moves of a game on sea 77, which the Principality wins by 186 fish to 183.
+pub fn long_game(count: Int) -> Text {
+  moves = "1E2 1I10 3E8 3I4 1E1 3I3 1F1 3I4 1E1 3I2 1F1 3G3 "
+    + "3F9 3G2 3G9 1G10 3H9 2M4 1H1 3E2 1K3 2M3 3I10 1D9"
+  moves.words().list()[..count].join(" ")
+}

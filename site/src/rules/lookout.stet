@@ -1,0 +1,54 @@
+// Which of the mover's grounds the other nation could spoil with its next move.
+import ./fleet { Move, Side }
+import ./game { Game, rope_in_round, round_count }
+import ./grid { Point }
+import ./moves { legal_moves, refusal }
+import ./sea { Sea }
+
+// The grounds in danger, by column and then by row, and the wedge that would spoil the most fish.
+pub data Danger { grounds: List<Point>, wedge: Move, fish: Int }
+
+// Whether the raider's move would put in dispute a point that the other nation holds alone.
+fn spoils(sea: Sea, raider: Side, move: Move, point: Point) -> Bool {
+  sea.status(point) == :held(raider.other()) and sea.fleet(raider).after(move).claims(point)
+}
+
+fn fish_spoiled(sea: Sea, raider: Side, move: Move) -> Int {
+  sea.grounds.sum(ground => if spoils(sea, raider, move, ground.at) { ground.shoal } else { 0 })
+}
+
+// The worst wedge is the least by this.
+fn mildness(sea: Sea, raider: Side, move: Move) -> (Int, Int, Int, Int, Int) {
+  rope_needed = sea.fleet(raider).after(move).rope_needed()
+  (-fish_spoiled(sea, raider, move), rope_needed, move.boat, move.to.y, move.to.x)
+}
+
+// What the raider could spoil in one move with this many leagues of rope, or none if nothing.
+fn danger_from(sea: Sea, raider: Side, leagues: Int) -> Danger? {
+  raids = legal_moves(sea, raider, leagues)
+  exposed = sea.grounds.filter(ground => raids.any(move => spoils(sea, raider, move, ground.at)))
+  if exposed.is_empty() { return none }
+
+  grounds = exposed.map(ground => ground.at).sorted_by(point => (point.x, point.y))
+  wedge = raids.min_by(move => mildness(sea, raider, move)) else panic("a raid exposed them")
+  Danger { grounds, wedge, fish: fish_spoiled(sea, raider, wedge) }
+}
+
+// The danger that the mover would be in after the move in hand. If there's none, or it's refused,
+// this goes by the boats as they stand.
+pub fn look_out(game: Game, in_hand: Move?) -> Danger? {
+  // Nobody replies to the game's last move.
+  if game.turns.size >= 2 * round_count - 1 { return none }
+
+  side = game.to_move()
+  sea = if in_hand is some(move) and game.refusal(move) is none {
+    game.sea.after(side, move)
+  } else {
+    game.sea
+  }
+
+  match side {
+    :west => danger_from(sea, :east, game.rope())
+    :east => danger_from(sea.next_season(), :west, rope_in_round(game.round() + 1))
+  }
+}
