@@ -33,6 +33,7 @@ canvas { display: block; width: 100%; aspect-ratio: 860 / 740 }
   grid-template:
     "sea masthead" auto
     "sea score" auto
+    "sea admiralty" auto
     "sea gazette" minmax(0, 1fr)
     "sea controls" auto / minmax(0, var(--chart-width)) clamp(20rem, 34vw, 25rem);
   gap: 0.75rem 1.5rem;
@@ -84,7 +85,7 @@ canvas { display: block; width: 100%; aspect-ratio: 860 / 740 }
 .gauge div { height: 6px; border-radius: 3px; background: repeating-linear-gradient(115deg, var(--nation) 0 5px, #fff8 5px 7px); transition: width 0.15s }
 
 /* Its size is contained, so that a long gazette scrolls and doesn't stretch the page. */
-.gazette { grid-area: gazette; contain: size; min-height: 15rem; overflow-y: auto; padding: 0.75rem 1rem; border-radius: 6px; background: var(--paper); color: var(--ink) }
+.gazette { grid-area: gazette; contain: size; min-height: 7rem; overflow-y: auto; padding: 0.75rem 1rem; border-radius: 6px; background: var(--paper); color: var(--ink) }
 .gazette h2 { margin-bottom: 0.6rem; padding-bottom: 0.3rem; border-bottom: 3px double var(--faded); font-size: 1rem; letter-spacing: 0.14em; text-align: center; text-transform: uppercase }
 .gazette .aside { margin-top: 0.9rem; padding-top: 0.7rem; border-top: 1px solid var(--rule); font-style: italic; line-height: 1.3; text-align: center; color: var(--faded) }
 .news { margin-bottom: 0.6rem; padding-left: 0.6rem; border-left: 3px solid var(--nation); font-size: 0.95rem; line-height: 1.25 }
@@ -93,9 +94,17 @@ canvas { display: block; width: 100%; aspect-ratio: 860 / 740 }
 .articles { display: grid; gap: 0.55rem; margin: 0; padding-left: 1.6rem; list-style: upper-roman; font-size: 1rem; line-height: 1.3 }
 .articles li { margin: 0 }
 
-.controls { grid-area: controls; display: flex; flex-wrap: wrap; gap: 0.5rem }
-.controls button { flex: auto; padding-inline: 0.6rem; border: 1px solid #b5ccc866; background: #ffffff10; color: var(--paper) }
-.controls button:hover:enabled { background: #ffffff26 }
+.admiralty { grid-area: admiralty; line-height: 1.25 }
+.admiralty p { padding-inline: 0.3rem }
+
+/* It keeps room for a warning, so that what's below doesn't jump as a boat is aimed. */
+.lookout.posted { margin-top: 0.5rem; min-height: 2lh }
+
+.controls { grid-area: controls }
+.controls, .admiralty .buttons { display: flex; flex-wrap: wrap; gap: 0.5rem }
+.controls button, .admiralty button { flex: auto; padding-inline: 0.6rem; border: 1px solid #b5ccc866; background: #ffffff10; color: var(--paper) }
+:is(.controls, .admiralty) button:hover:enabled { background: #ffffff26 }
+.game .admiralty button[aria-pressed=true]:enabled { background: var(--paper); color: var(--ink) }
 
 .binding { padding: calc(10px + 1vw) }
 
@@ -117,10 +126,10 @@ dialog.help { width: min(40rem, 100vw - 1rem) }
 .opponents label:has(:checked) { border-color: var(--primary); background: #fffaf0 }
 
 @media (max-width: 640px), (orientation: portrait) {
-  .game { max-width: 48rem; margin: 0 auto; grid-template: "masthead" "score" "sea" "controls" "gazette" / minmax(0, 1fr); gap: 0.6rem; padding: 0.6rem 0.4rem }
+  .game { max-width: 48rem; margin: 0 auto; grid-template: "masthead" "score" "sea" "admiralty" "controls" "gazette" / minmax(0, 1fr); gap: 0.6rem; padding: 0.6rem 0.4rem }
   .masthead h1 { font-size: 1.7rem }
   .masthead p { display: none }
   .guidance { margin: 0 0.75rem; font-size: 1rem }
   .nation .score { font-size: 1.8rem }
-  .gazette { contain: none; max-height: 24rem }
+  .gazette { contain: none; min-height: 15rem; max-height: 24rem }
 }

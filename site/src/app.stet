@@ -4,6 +4,7 @@ import ./commands
 import ./helm
 import ./rules/game { Game }
 import ./session
+import ./views/admiralty { Admiralty }
 import ./views/atlas { Atlas }
 import ./views/chart { Chart }
 import ./views/controls { Controls }
@@ -11,6 +12,7 @@ import ./views/gazette { Gazette }
 import ./views/new_game { NewGame }
 import ./views/rules
 import ./views/scoreboard { Scoreboard }
+import ./watch
 
 // A move is only made by a player at the helm, once the rules have allowed it, or by the rival's
 // task, with what `ponder` chose. That function claims that it's the rival's best.
@@ -20,8 +22,9 @@ claim before session.play(move) {
   Game.refusal(move: move) returned none or session.ponder returned move
 }
 
-// Every save goes through the one function that minds other tabs, and only `play` adds a move.
-claim never uses Storage.set except [session.save]
+// Every save of the game goes through the one function that minds other tabs, and only `play` adds
+// a move. `toggle` claims that it leaves the game's key alone.
+claim never uses Storage.set except [session.save, watch.toggle]
 claim never uses session.save except [session.play, session.take_back, session.start]
 
 view Page() {
@@ -63,6 +66,7 @@ view Playing() {
       <Chart/>
       <p class="guidance" role="status">{helm.guidance()}</p>
     </div>
+    <Admiralty/>
     <Gazette/>
     <Controls/>
   </main>

@@ -3,8 +3,9 @@ import widgets/shortcuts { Command }
 import ./helm
 import ./rules/fleet { Boat }
 import ./session
+import ./watch
 
-pub type Order = pick(Boat) | take_back | new_game | help
+pub type Order = pick(Boat) | lookout | take_back | new_game | help
 
 pub type Dialog = new_game | help
 
@@ -14,6 +15,7 @@ pub const all: List<Command<Order>> = [
   Command { id: :pick(0), label: "Pick boat 1", keys: "1" },
   Command { id: :pick(1), label: "Pick boat 2", keys: "2" },
   Command { id: :pick(2), label: "Pick boat 3", keys: "3" },
+  Command { id: :lookout, label: "Lookout on or off", keys: "l" },
   Command { id: :take_back, label: "Take back a move", keys: "u" },
   Command { id: :new_game, label: "Start a new game", keys: "n" },
   Command { id: :help, label: "Read the rules", keys: "?" },
@@ -25,6 +27,7 @@ pub fn run(order: Order) {
       helm.select(boat)
       Window.focus("chart")
     }
+    :lookout => watch.toggle()
     :take_back => session.take_back()
     :new_game => @open_dialog = :new_game
     :help => @open_dialog = :help

@@ -1,6 +1,7 @@
 // What the page tells a player about the move that they're weighing.
 import ../rules/fleet { Move, Side }
 import ../rules/game { Game }
+import ../rules/lookout { Danger }
 import ../rules/moves
 import ../rules/rope
 import ../rules/sea { Sea }
@@ -36,6 +37,15 @@ pub fn about(game: Game, opponent: Opponent, move: Move) -> Text {
 fn change(before: Int, after: Int) -> Text {
   if after == before { return "stays at {after}" }
   "{if after > before { "rises" } else { "falls" }} from {before} to {after}"
+}
+
+// What the lookout tells the nation that's to move.
+pub fn warning(report: Danger?, opponent: Opponent, mover: Side) -> Text {
+  danger = report else return "No ground is in danger."
+  (raider, wedge) = (opponent.short_name(mover.other()), danger.wedge)
+  "In danger: {danger.grounds.map(point => point.name()).join(", ")}. "
+    + "The {raider} could row boat {wedge.boat + 1} to {wedge.to.name()}, "
+    + "and spoil {danger.fish} fish."
 }
 
 // The whole chart in words, for someone who can't see it.

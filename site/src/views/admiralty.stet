@@ -1,0 +1,21 @@
+// The help that a player can call on during a game.
+import icons { Icon }
+import ../commands
+import ../session
+import ../watch
+import ../words/advice
+
+pub view Admiralty() {
+  <section class="admiralty" aria-label="The Admiralty">
+    <div class="buttons">
+      <button aria-pressed={watch.is_posted} on.click={commands.run(:lookout)}>
+        <Icon name={if watch.is_posted { icons.eye } else { icons.eye_off }}/>"Lookout"
+      </button>
+    </div>
+    <p class="lookout" class.posted={watch.is_posted} role="status">
+      if watch.is_reporting {
+        {advice.warning(watch.danger, session.opponent, session.game.to_move())}
+      }
+    </p>
+  </section>
+}
