@@ -3,6 +3,7 @@ import math { tau }
 import ../rules/fleet { Boat, Move, Side }
 import ../rules/game { Game }
 import ../rules/grid { Point }
+import ../rules/lookout { Danger }
 import ../rules/moves { legal_moves }
 import ../rules/sea { Sea }
 import ./backdrop
@@ -11,6 +12,7 @@ import ./ink { Pen }
 import ./layout { spot_of }
 import ./marks
 import ./motion
+import ./signals
 import ./vessels
 import ./waters { border_of }
 
@@ -22,27 +24,38 @@ pub type Activity =
   | pondering(Move)
   | rowing(move: Move, fraction: F64)
 
-pub fn paint(pen: Pen, game: Game, activity: Activity, seconds: F64) {
+pub fn paint(pen: Pen, game: Game, activity: Activity, danger: Danger?, seconds: F64) {
   backdrop.paint(pen, :living)
   (side, sea) = (game.to_move(), game.sea)
   match activity {
     :idle => paint_still(pen, sea, seconds)
     :choosing => {
       paint_waters(pen, sea)
+      paint_wedge(pen, game, danger)
       for point in sea.fleet(side).boats { marks.paint_halo(pen, side, point, seconds) }
       paint_afloat(pen, sea, seconds)
     }
-    :aiming(boat, proposal) => paint_aiming(pen, game, boat, proposal, seconds)
+    :aiming(boat, proposal) => paint_aiming(pen, game, boat, proposal, danger, seconds)
     :rowing(move, fraction) => paint_rowing(pen, game, move, fraction, seconds)
     :pondering(move) => {
       paint_still(pen, sea, seconds)
       marks.paint_sketch(pen, sea.fleet(side), move, ink.color(side))
     }
   }
+
+  if danger is some(found) {
+    for point in found.grounds { signals.paint_warning(pen, point) }
+  }
+}
+
+// This goes under the fish, the boats and the gold marks, so that it hides none of them.
+fn paint_wedge(pen: Pen, game: Game, danger: Danger?) {
+  wedge = danger?.wedge else return
+  signals.paint_wedge(pen, game.sea.fleet(game.to_move().other()), wedge)
 }
 
 // A legal move is drawn as if it had been made, and any other is crossed out.
-fn paint_aiming(pen: Pen, game: Game, boat: Boat, proposal: Move?, seconds: F64) {
+fn paint_aiming(pen: Pen, game: Game, boat: Boat, proposal: Move?, danger: Danger?, seconds: F64) {
   side = game.to_move()
   from = game.sea.fleet(side).boats[boat]
   move = proposal else Move { boat, to: from }
@@ -50,6 +63,7 @@ fn paint_aiming(pen: Pen, game: Game, boat: Boat, proposal: Move?, seconds: F64)
   sea = if refusal is none { game.sea.after(side, move) } else { game.sea }
 
   paint_waters(pen, sea)
+  paint_wedge(pen, game, danger)
   paint_destinations(pen, game, boat)
   marks.paint_halo(pen, side, sea.fleet(side).boats[boat], seconds)
   if refusal is none { marks.paint_course(pen, side, from, move.to) }

@@ -7,6 +7,7 @@ import ../paint/motion
 import ../paint/scene { Activity }
 import ../rules/grid { Point }
 import ../session
+import ../watch
 import ../words/advice
 
 fn activity() -> Activity {
@@ -21,7 +22,13 @@ fn animate(canvas: HTMLCanvasElement) {
     now = await Window.next_frame()
     is_calm = Window.matches_media("(prefers-reduced-motion: reduce)")
     pen = ink.fitted_pen(canvas) else return
-    scene.paint(pen, session.game, activity(), if is_calm { 0.0 } else { now / 1000.0 })
+    scene.paint(
+      pen,
+      session.game,
+      activity(),
+      watch.danger,
+      if is_calm { 0.0 } else { now / 1000.0 },
+    )
     if session.being_hauled is some(sea) { motion.paint_haul(pen, sea, session.fraction_hauled()) }
   }
 }

@@ -1,0 +1,67 @@
+import test_tabs { BrowserTab, TestColor, wait }
+import ../player { chart, click_on, open_saved, pixel, point_to }
+import ../rules/endgames { long_game }
+import ../rules/survey
+
+with test_tabs
+
+fn is_violet(found: TestColor) -> Bool {
+  (found.r - 90).abs() + (found.g - 16).abs() + (found.b - 120).abs() < 40
+}
+
+// The colors at these offsets from a point, in the chart's own pixels.
+fn colors_by(tab: BrowserTab, name: Str, offsets: [(F64, F64)]) -> List<TestColor> {
+  (x, y) = pixel(tab, chart(), name)
+  scale = tab.bounding_box(chart()).width / 860.0
+  offsets.map(((dx, dy)) => tab.color_at(chart(), x + dx * scale, y + dy * scale))
+}
+
+// The grounds of sea 77 that have a sign, which is violet on both sides of its "!".
+fn signed(tab: BrowserTab) -> Text {
+  wait(300ms)
+  names = survey.chart(77).grounds.map(ground => ground.at.name()).sorted()
+  names
+    .filter(name => colors_by(tab, name, [(17.0, -19.0), (33.0, -19.0)]).all(is_violet))
+    .join(" ")
+}
+
+// Whether a zigzag runs south from this point, with teeth on both sides of the grid's line.
+fn has_zigzag_below(tab: BrowserTab, name: Str) -> Bool {
+  [-5.0, 5.0].all(dx => colors_by(tab, name, List.filled_by(24, i => (dx, F64(i)))).any(is_violet))
+}
+
+test "the chart has a sign at each ground in danger, and the worst wedge as a zigzag" {
+  set_time_limit(3m)
+  tab = open_saved("principality", long_game(20), sea: 77)
+  (width, ratio) = each((1280, 2.0), (360, 3.0))
+  tab.resize(width, 800, pixel_ratio: ratio)
+  expect signed(tab) == "" and not has_zigzag_below(tab, "E8")
+
+  // The wedge runs down from E2 to E9, and no further.
+  tab.press("l")
+  expect signed(tab) == "E5 E7 F8 G2"
+  expect ["E4", "E8", "E10"].map(name => has_zigzag_below(tab, name)) == [true, true, false]
+  click_on(tab, "H1")
+  point_to(tab, "K3")
+  expect signed(tab) == "E5 E7 F8" and has_zigzag_below(tab, "E8")
+  point_to(tab, "L1")
+  expect signed(tab) == "E5 E7 F8 G2"
+
+  click_on(tab, "K3")
+  expect signed(tab) == "" and not has_zigzag_below(tab, "E8")
+  wait(600ms)
+  expect signed(tab) == ""
+}
+
+test "a friend's dangers are marked, with the wedge on red's fleet" {
+  set_time_limit(2m)
+  tab = open_saved("kingdom", long_game(21), sea: 77)
+  tab.resize(1280, 800, pixel_ratio: 2.0)
+  tab.press("l")
+  click_on(tab, "M4")
+  point_to(tab, "M3")
+  expect signed(tab) == "F3 J3 K5 L3"
+
+  // Red's rope would run east from C3 to K3.
+  expect colors_by(tab, "H3", List.filled_by(24, i => (F64(i), -5.0))).any(is_violet)
+}
