@@ -96,6 +96,7 @@ canvas { display: block; width: 100%; aspect-ratio: 860 / 740 }
 
 .admiralty { grid-area: admiralty; line-height: 1.25 }
 .admiralty p { padding-inline: 0.3rem }
+.counsel b { display: block; margin-top: 0.5rem }
 
 /* It keeps room for a warning, so that what's below doesn't jump as a boat is aimed. */
 .lookout.posted { margin-top: 0.5rem; min-height: 2lh }

@@ -5,7 +5,7 @@ import ./rules/fleet { Boat }
 import ./session
 import ./watch
 
-pub type Order = pick(Boat) | lookout | take_back | new_game | help
+pub type Order = pick(Boat) | lookout | counsel | take_back | new_game | help
 
 pub type Dialog = new_game | help
 
@@ -16,6 +16,7 @@ pub const all: List<Command<Order>> = [
   Command { id: :pick(1), label: "Pick boat 2", keys: "2" },
   Command { id: :pick(2), label: "Pick boat 3", keys: "3" },
   Command { id: :lookout, label: "Lookout on or off", keys: "l" },
+  Command { id: :counsel, label: "Ask the Admiral", keys: "h" },
   Command { id: :take_back, label: "Take back a move", keys: "u" },
   Command { id: :new_game, label: "Start a new game", keys: "n" },
   Command { id: :help, label: "Read the rules", keys: "?" },
@@ -28,6 +29,12 @@ pub fn run(order: Order) {
       Window.focus("chart")
     }
     :lookout => watch.toggle()
+    :counsel => {
+      helm.ask_admiral()
+
+      // Enter then rows, and doesn't press the button again.
+      if session.awaits_player { Window.focus("chart") }
+    }
     :take_back => session.take_back()
     :new_game => @open_dialog = :new_game
     :help => @open_dialog = :help

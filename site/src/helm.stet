@@ -1,6 +1,7 @@
 // The move that a player is putting together: which boat, and where to.
 import ./rules/fleet { Boat, Move }
 import ./rules/grid { Point, point_at }
+import ./rules/rival
 import ./session
 import ./words/advice
 
@@ -12,6 +13,12 @@ var pressed: Int? = none
 
 // Why the last press did nothing.
 var complaint: Text? = none
+
+// The point that the pointer was last over.
+var pointed: Point? = none
+
+// The Admiral's move in this position, once it's been asked for.
+pub var counsel: Move? = none
 
 live fleet = session.game.sea.fleet(session.game.to_move())
 
@@ -52,11 +59,20 @@ pub fn let_go() {
   (@boat, @aim, @pressed, @complaint) = (none, none, none, none)
 }
 
-// A boat that was chosen in one position means nothing in the next.
+// Picks the boat that the Admiral would row, and aims it.
+pub fn ask_admiral() {
+  if not session.awaits_player { return }
+  move = rival.counsel(session.game)
+  select(move.boat)
+  (@counsel, @aim) = (move, move.to)
+}
+
+// A boat that was chosen or counseled in one position means nothing in the next.
 task forget_choice {
   restart on session.voyage
 
   let_go()
+  @counsel = none
 }
 
 // Rows to where the player is aiming, or says why not.
@@ -101,6 +117,9 @@ fn why_not_a_boat(point: Point) -> Text {
 }
 
 pub fn hover(pointer: Int, point: Point?) {
+  // A hand that rests on the mouse mustn't knock the aim off the counsel.
+  if @counsel is not none and point == @pointed { return }
+  @pointed = point
   if @boat is not none and (@pressed is none or @pressed == pointer) { @aim = point }
 }
 
@@ -111,7 +130,10 @@ pub fn release(pointer: Int, point: Point?) {
   confirm()
 }
 
-// The pointer has left, or the browser has taken it over. The boat stays chosen.
+// The pointer has left, or the browser has taken it over. The boat stays chosen, and if it's the
+// counseled one it's aimed there again, unless that would hide why a move was refused.
 pub fn abandon(pointer: Int) {
-  if @pressed is none or @pressed == pointer { (@pressed, @aim) = (none, none) }
+  if @pressed is not none and @pressed != pointer { return }
+  (@pressed, @aim, @pointed) = (none, none, none)
+  if @counsel is some(move) and @boat == move.boat and @complaint is none { @aim = move.to }
 }

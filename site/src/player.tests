@@ -74,6 +74,8 @@ pub fn guidance(tab: BrowserTab) -> Text { tab.texts(css(".guidance")).join("") 
 
 pub fn lookout(tab: BrowserTab) -> Text { tab.texts(css(".lookout")).join("") }
 
+pub fn counsel(tab: BrowserTab) -> Text { tab.texts(css(".counsel")).join("") }
+
 // The color beside a point, by so many of the chart's own pixels.
 pub fn color_near(tab: BrowserTab, name: Str, dx: F64, dy: F64, target: Str = "") -> TestColor {
   wait(300ms)

@@ -2,7 +2,8 @@ import json
 import test_tabs { BrowserTab, css, open_tab, role, wait }
 import ./commands
 import ./player {
-  click_on, figures, guidance, open_first_visit, open_game, open_saved, row, save_of, start_game,
+  click_on, counsel, figures, guidance, lookout, open_first_visit, open_game, open_saved, row,
+  save_of, start_game,
 }
 import ./rules/endgames
 
@@ -276,6 +277,16 @@ test "a save that can't be read has a notice until the player moves" {
   expect not tab.is_visible(notice) and saved_game(tab).sea == 1
   tab.reload()
   expect not tab.is_visible(notice)
+}
+
+test "the lookout and the Admiral leave a save that can't be read, and its notice" {
+  set_time_limit(2m)
+  tab = open_unreadable(cut_short)
+  tab.press("l")
+  tab.press("h")
+  expect lookout(tab) == "No ground is in danger."
+  expect counsel(tab) == "The Admiral counsels boat 1 to E2."
+  expect tab.is_visible(notice) and tab.stored(:local, "voyage") == cut_short
 }
 
 test "a first visit has no notice" { expect not open_first_visit().is_visible(notice) }

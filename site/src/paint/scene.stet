@@ -24,18 +24,22 @@ pub type Activity =
   | pondering(Move)
   | rowing(move: Move, fraction: F64)
 
-pub fn paint(pen: Pen, game: Game, activity: Activity, danger: Danger?, seconds: F64) {
+// What the Admiralty has to show a person whose turn it is.
+pub data Signals { danger: Danger?, counsel: Move? }
+
+pub fn paint(pen: Pen, game: Game, activity: Activity, shown: Signals, seconds: F64) {
   backdrop.paint(pen, :living)
   (side, sea) = (game.to_move(), game.sea)
   match activity {
     :idle => paint_still(pen, sea, seconds)
     :choosing => {
       paint_waters(pen, sea)
-      paint_wedge(pen, game, danger)
+      paint_wedge(pen, game, shown)
       for point in sea.fleet(side).boats { marks.paint_halo(pen, side, point, seconds) }
+      paint_star(pen, shown)
       paint_afloat(pen, sea, seconds)
     }
-    :aiming(boat, proposal) => paint_aiming(pen, game, boat, proposal, danger, seconds)
+    :aiming(boat, proposal) => paint_aiming(pen, game, boat, proposal, shown, seconds)
     :rowing(move, fraction) => paint_rowing(pen, game, move, fraction, seconds)
     :pondering(move) => {
       paint_still(pen, sea, seconds)
@@ -43,19 +47,23 @@ pub fn paint(pen: Pen, game: Game, activity: Activity, danger: Danger?, seconds:
     }
   }
 
-  if danger is some(found) {
-    for point in found.grounds { signals.paint_warning(pen, point) }
+  if shown.danger is some(danger) {
+    for point in danger.grounds { signals.paint_warning(pen, point) }
   }
 }
 
-// This goes under the fish, the boats and the gold marks, so that it hides none of them.
-fn paint_wedge(pen: Pen, game: Game, danger: Danger?) {
-  wedge = danger?.wedge else return
-  signals.paint_wedge(pen, game.sea.fleet(game.to_move().other()), wedge)
+// The wedge and the star go under the fish and the boats, so that they hide none of them.
+fn paint_wedge(pen: Pen, game: Game, shown: Signals) {
+  raider = game.sea.fleet(game.to_move().other())
+  if shown.danger is some(danger) { signals.paint_wedge(pen, raider, danger.wedge) }
+}
+
+fn paint_star(pen: Pen, shown: Signals) {
+  if shown.counsel is some(move) { signals.paint_counsel(pen, move.to) }
 }
 
 // A legal move is drawn as if it had been made, and any other is crossed out.
-fn paint_aiming(pen: Pen, game: Game, boat: Boat, proposal: Move?, danger: Danger?, seconds: F64) {
+fn paint_aiming(pen: Pen, game: Game, boat: Boat, proposal: Move?, shown: Signals, seconds: F64) {
   side = game.to_move()
   from = game.sea.fleet(side).boats[boat]
   move = proposal else Move { boat, to: from }
@@ -63,11 +71,12 @@ fn paint_aiming(pen: Pen, game: Game, boat: Boat, proposal: Move?, danger: Dange
   sea = if refusal is none { game.sea.after(side, move) } else { game.sea }
 
   paint_waters(pen, sea)
-  paint_wedge(pen, game, danger)
+  paint_wedge(pen, game, shown)
   paint_destinations(pen, game, boat)
   marks.paint_halo(pen, side, sea.fleet(side).boats[boat], seconds)
   if refusal is none { marks.paint_course(pen, side, from, move.to) }
   if refusal == :rope_too_short { marks.paint_sketch(pen, sea.fleet(side), move, ink.black) }
+  paint_star(pen, shown)
   paint_afloat(pen, sea, seconds)
   if refusal is not none and move.to != from { marks.paint_cross(pen, move.to) }
 }

@@ -9,6 +9,7 @@ import ./layout { Spot, spot_of }
 import ./waters { border_of }
 
 const violet = "#5a1078"
+const green = "#0b5226"
 
 // The border that the worst wedge would make, as a zigzag.
 pub fn paint_wedge(pen: Pen, raider: Fleet, wedge: Move) {
@@ -38,4 +39,14 @@ pub fn paint_warning(pen: Pen, point: Point) {
   stroke(pen, "#fff", 5.0)
   fill(pen, violet)
   write(pen, "!", center, "bold 21px", "#fff")
+}
+
+// The Admiral's star is hollow, and large enough to go round a ground or a boat.
+pub fn paint_counsel(pen: Pen, point: Point) {
+  trace_loop(pen, List.filled_by(10, i => {
+    spot_of(point).away(tau * (F64(i) / 10.0 - 0.25), if i % 2 == 0 { 54.0 } else { 32.0 })
+  }))
+
+  stroke(pen, "#fff", 8.0)
+  stroke(pen, green, 4.5)
 }

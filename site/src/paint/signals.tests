@@ -65,3 +65,34 @@ test "a friend's dangers are marked, with the wedge on red's fleet" {
   // Red's rope would run east from C3 to K3.
   expect colors_by(tab, "H3", List.filled_by(24, i => (F64(i), -5.0))).any(is_violet)
 }
+
+// Whether there's a star around this point, going by a tip and a side that no neighbor of H10
+// covers.
+fn has_star(tab: BrowserTab, name: Str) -> Bool {
+  wait(300ms)
+  colors_by(tab, name, [(31.7, 43.7), (35.1, -21.3)]).all(found => {
+    (found.r - 11).abs() + (found.g - 82).abs() + (found.b - 38).abs() < 40
+  })
+}
+
+test "the counseled point has a star until the position changes, wherever the pointer goes" {
+  set_time_limit(3m)
+  tab = open_saved("principality", long_game(20), sea: 77)
+  (width, ratio) = each((1280, 2.0), (360, 3.0))
+  tab.resize(width, 800, pixel_ratio: ratio)
+  expect not has_star(tab, "H10")
+  tab.press("h")
+  expect has_star(tab, "H10")
+  for name in ["A1", "H8", "M11"] {
+    point_to(tab, name)
+    expect has_star(tab, "H10") and not has_star(tab, "H8")
+  }
+
+  tab.press("escape")
+  click_on(tab, "H1")
+  expect has_star(tab, "H10")
+  click_on(tab, "K3")
+  expect not has_star(tab, "H10")
+  tab.press("u")
+  expect not has_star(tab, "H10")
+}

@@ -138,3 +138,17 @@ pub fn Rival.shortlist(self, game: Game) -> List<Move> {
 
   best
 }
+
+// The move that this rival makes, for whichever nation is to move.
+pub fn Rival.choice(self, game: Game) -> Move {
+  claim @plans(game).first()?.move == result and game.refusal(result) is none
+
+  @plans(game).first()?.move else panic("a nation always has a move")
+}
+
+// The Admiral counsels what the Empire would do in the mover's place.
+pub fn counsel(game: Game) -> Move {
+  claim Rival.empire.plans(game).first()?.move == result and game.refusal(result) is none
+
+  Rival.empire.choice(game)
+}

@@ -1,6 +1,7 @@
 // The help that a player can call on during a game.
 import icons { Icon }
 import ../commands
+import ../helm
 import ../session
 import ../watch
 import ../words/advice
@@ -11,7 +12,13 @@ pub view Admiralty() {
       <button aria-pressed={watch.is_posted} on.click={commands.run(:lookout)}>
         <Icon name={if watch.is_posted { icons.eye } else { icons.eye_off }}/>"Lookout"
       </button>
+      <button disabled={not session.awaits_player} on.click={commands.run(:counsel)}>
+        <Icon name={icons.star}/>"Ask the Admiral"
+      </button>
     </div>
+    <p class="counsel" role="status">
+      if helm.counsel is some(move) { <b>{advice.counsel(move)}</b> }
+    </p>
     <p class="lookout" class.posted={watch.is_posted} role="status">
       if watch.is_reporting {
         {advice.warning(watch.danger, session.opponent, session.game.to_move())}

@@ -4,7 +4,7 @@ import ../helm
 import ../paint/ink
 import ../paint/layout { Spot }
 import ../paint/motion
-import ../paint/scene { Activity }
+import ../paint/scene { Activity, Signals }
 import ../rules/grid { Point }
 import ../session
 import ../watch
@@ -22,13 +22,8 @@ fn animate(canvas: HTMLCanvasElement) {
     now = await Window.next_frame()
     is_calm = Window.matches_media("(prefers-reduced-motion: reduce)")
     pen = ink.fitted_pen(canvas) else return
-    scene.paint(
-      pen,
-      session.game,
-      activity(),
-      watch.danger,
-      if is_calm { 0.0 } else { now / 1000.0 },
-    )
+    shown = Signals { danger: watch.danger, counsel: helm.counsel }
+    scene.paint(pen, session.game, activity(), shown, if is_calm { 0.0 } else { now / 1000.0 })
     if session.being_hauled is some(sea) { motion.paint_haul(pen, sea, session.fraction_hauled()) }
   }
 }

@@ -48,6 +48,10 @@ pub fn warning(report: Danger?, opponent: Opponent, mover: Side) -> Text {
     + "and spoil {danger.fish} fish."
 }
 
+pub fn counsel(move: Move) -> Text {
+  "The Admiral counsels boat {move.boat + 1} to {move.to.name()}."
+}
+
 // The whole chart in words, for someone who can't see it.
 pub fn positions(sea: Sea, opponent: Opponent) -> Text {
   fleets = Side.all.map(side => {

@@ -1,0 +1,100 @@
+import test_tabs { css, role, wait }
+import ../player { chart, click_on, counsel, guidance, open_saved, pixel, point_to, row, save_of }
+import ../rules/endgames { long_game }
+
+with test_tabs
+
+const to_h10 = "The Admiral counsels boat 3 to H10."
+
+test "counsel is named and previewed, and the player can row something else" {
+  set_time_limit(2m)
+  tab = open_saved("principality", long_game(20), sea: 77)
+  for _ in 0..2 {
+    tab.press("h")
+    expect counsel(tab) == to_h10 and tab.texts(role(:status)).has(to_h10)
+    expect guidance(tab).starts_with("Row to H10:")
+    wait(1s)
+    expect tab.stored(:local, "voyage") == save_of("principality", long_game(20), sea: 77)
+  }
+
+  row(tab, "H1", "K3")
+  expect counsel(tab) == "" and guidance(tab) == "The Principality is searching for a wedge…"
+  tab.press("h")
+  expect counsel(tab) == "" and tab.is_disabled("Ask the Admiral")
+  wait(3s)
+  expect counsel(tab) == "" and guidance(tab) == "Your move, Republic. Pick a boat, or drag one."
+  expect tab.has_text(css("#positions"), "The Republic has boats at K3, A6, H9,")
+}
+
+test "a friend is counseled the last move that wins, and Enter rows it after the button" {
+  set_time_limit(2m)
+  tab = open_saved("kingdom", endgames.on_sea_65, sea: 65)
+  tab.click("Ask the Admiral")
+  expect counsel(tab) == "The Admiral counsels boat 3 to B7."
+  tab.press("enter")
+
+  // Asking does nothing while the boat is under way, the nets are coming in or the atlas is open.
+  for _ in 0..3 {
+    tab.press("h")
+    expect counsel(tab) == ""
+    wait(1100ms)
+  }
+
+  expect tab.texts(css(".verdict")) == ["The Kingdom of Coracle prevails, by 203 fish to 202."]
+}
+
+// The three rivals all differ here, as a test of their replies shows.
+test "counsel is the Empire's move, and not a lesser rival's" {
+  set_time_limit(2m)
+  tab = open_saved("kingdom", "1E2 1I10 3F6 3J4 3H6 3I3 2C5")
+  tab.press("h")
+  expect counsel(tab) == "The Admiral counsels boat 2 to M8."
+}
+
+test "the aim stays on the counsel under a resting pointer, and goes back when it leaves" {
+  set_time_limit(2m)
+  tab = open_saved("principality", long_game(20), sea: 77)
+  point_to(tab, "H8")
+  tab.press("h")
+  (x, y) = pixel(tab, chart(), "H8")
+  tab.point_at(chart(), x + 3.0, y)
+  expect guidance(tab).starts_with("Row to H10:")
+  point_to(tab, "G8")
+  expect guidance(tab).starts_with("Row to G8:") and counsel(tab) == to_h10
+  tab.hover("Rules")
+  tab.press("enter")
+  expect guidance(tab) == "The Republic rows to H10."
+}
+
+test "asking in the middle of a drag doesn't row when the drag ends" {
+  set_time_limit(2m)
+  tab = open_saved("principality", long_game(20), sea: 77)
+  point_to(tab, "H9")
+  tab.pointer_down()
+  point_to(tab, "G8")
+  tab.press("h")
+  tab.pointer_up()
+  expect guidance(tab).starts_with("Row to H10:")
+  expect tab.stored(:local, "voyage") == save_of("principality", long_game(20), sea: 77)
+}
+
+test "after counsel, a refused click still says why, and a finger can row the counsel" {
+  set_time_limit(2m)
+  tab = open_saved("principality", long_game(20), sea: 77)
+  tab.press("h")
+  click_on(tab, "A1")
+  tab.hover("Rules")
+  expect guidance(tab) == "A1 is too far. A boat rows 4 leagues at most."
+  (x, y) = pixel(tab, chart(), "H10")
+  tab.finger_down(chart(), x, y)
+  tab.finger_up()
+  expect guidance(tab) == "The Republic rows to H10."
+}
+
+test "counsel goes when another tab changes the game" {
+  set_time_limit(2m)
+  tab = open_saved("principality", long_game(20), sea: 77)
+  tab.press("h")
+  tab.store(:local, "voyage", save_of("principality", long_game(18), sea: 77))
+  expect counsel(tab) == "" and guidance(tab) == "Your move, Republic. Pick a boat, or drag one."
+}
