@@ -1,7 +1,7 @@
 // All that's saved of a game. The rules work out the rest by playing its moves again.
 import json { Json }
 import ./rules/fleet { Move }
-import ./rules/game { Game }
+import ./rules/game { Game, Round }
 import ./rules/survey { SeaNumber }
 import ./words/nations { Opponent }
 
@@ -39,4 +39,12 @@ pub fn Voyage.taken_back(self) -> Voyage {
   turns = @game().turns
   last = turns.find_last_where(turn => turn.side == :west or @opponent.rival is none) else 0
   Voyage { ..self, moves: turns[..last].map(turn => turn.move) }
+}
+
+// Goes back to just before red's move in this round.
+pub fn Voyage.back_to(self, round: Round) -> Voyage {
+  claim result.sea == @sea and result.opponent == @opponent
+  claim result.moves == @moves[..min(2 * round - 2, @moves.size)]
+
+  Voyage { ..self, moves: @moves[..min(2 * (round - 1), @moves.size)] }
 }

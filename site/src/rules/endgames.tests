@@ -1,4 +1,4 @@
-// Games that are nearly over. The constants have only blue's last move left to play.
+// Games that are over, or nearly. Those named for a sea have only blue's last move left to play.
 
 pub const on_sea_41 = "1G4 1G8 3E9 3I3 2A5 2M7 3E10 3I2 2A4 2L7 2A3 1D7 "
   + "1H7 2L8 1I6 2L7 2D1 3J1 1J7 2J10 1K4 1D10 1L4"
@@ -18,3 +18,7 @@ pub fn long_game(count: Int) -> Text {
     + "3F9 3G2 3G9 1G10 3H9 2M4 1H1 3E2 1K3 2M3 3I10 1D9"
   moves.words().list()[..count].join(" ")
 }
+
+// The Empire wins this whole game on sea 27 by 182 fish to 173, and no counsel saves it.
+pub const hopeless_game = "3F10 3H2 1B4 1H7 1D3 2M7 2A5 1G7 1F3 1G8 1I5 1E7 "
+  + "1I4 1E8 1J5 1D7 1J4 1D8 1J3 1E9 1K3 1C9 1J1 1D11"

@@ -10,6 +10,8 @@ import ./survey { SeaNumber }
 
 pub const round_count = 12
 
+pub type Round = Int where 1 <= it <= round_count
+
 // Each nation's rope, in leagues. It gains one every round, so a border that fitted still fits.
 pub fn rope_in_round(round: Int) -> Int { 15 + min(round, round_count) }
 
