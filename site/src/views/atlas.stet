@@ -11,6 +11,7 @@ import ../rules/game { Game }
 import ../session
 import ../words/history { Plate }
 import ../words/nations { Opponent }
+import ./court { Court }
 import ./frontispiece { Frontispiece }
 import ./ledger { Ledger }
 
@@ -50,6 +51,7 @@ view TitlePage(game: Game, opponent: Opponent) {
     </p>
     <p class="verdict">{history.verdict(game, opponent)}</p>
     <p class="dedication">{history.dedication(game, opponent)}</p>
+    <Court voyage={session.voyage}/>
     <div class="actions">
       <button class="primary" on.click={commands.run(:new_game)}>
         <Icon name={icons.flag}/>"New game"

@@ -1,4 +1,5 @@
-// What the page tells a player about the move that they're weighing.
+// What the page tells a player about the move that they're weighing, or that they should have made.
+import ../inquiry { Stage }
 import ../rules/fleet { Move, Side }
 import ../rules/game { Game }
 import ../rules/lookout { Danger }
@@ -50,6 +51,16 @@ pub fn warning(report: Danger?, opponent: Opponent, mover: Side) -> Text {
 
 pub fn counsel(move: Move) -> Text {
   "The Admiral counsels boat {move.boat + 1} to {move.to.name()}."
+}
+
+pub fn proceedings(stage: Stage) -> Text {
+  match stage {
+    :sitting(inquiry) => "The inquiry is examining round {inquiry.round}…"
+    :found(finding) => "The war could still have been won in round {finding.round}. "
+      + "Rowing boat {finding.move.boat + 1} to {finding.move.to.name()}, "
+      + "and heeding the Admiral after that, wins by {finding.west} fish to {finding.east}."
+    :hopeless => "The inquiry finds that even the Admiral could not have won."
+  }
 }
 
 // The whole chart in words, for someone who can't see it.

@@ -1,0 +1,51 @@
+// The atlas's court of inquiry. The atlas is drawn afresh for each game, so a change of game stops
+// the inquiry and drops its finding.
+import icons { Icon }
+import worker
+import ../inquiry { Inquiry, Stage, inquiry_into }
+import ../rules/game { round_count }
+import ../voyage { Voyage }
+import ../words/advice
+
+fn advance(inquiry: Inquiry) -> Stage {
+  if await worker.run(() => inquiry.advance()) is some(stage) { return stage }
+
+  // The worker couldn't be loaded, so this goes on between the page's frames.
+  _ = await Window.next_frame()
+  inquiry.advance()
+}
+
+pub view Court(voyage: Voyage) {
+  var stage: Stage? = none
+
+  live offered = inquiry_into(voyage)
+
+  task sit {
+    run while @stage is some(:sitting(_))
+
+    while @stage is some(:sitting(inquiry)) { @stage = await advance(inquiry) }
+  }
+
+  opening = @offered else return
+
+  <section class="court" aria-label="Inquiry" tabindex="-1">
+    <p class="finding" role="status">
+      if @stage is some(stage) { {advice.proceedings(stage)} }
+    </p>
+    match @stage {
+      none => {
+        <button on.click={@stage = :sitting(opening)}>
+          <Icon name={icons.gavel}/>"Hold an inquiry"
+        </button>
+      }
+      some(:sitting(inquiry)) => {
+        <progress
+          aria-label="Rounds examined"
+          max={round_count}
+          value={round_count - inquiry.round}
+        ></progress>
+      }
+      else => {}
+    }
+  </section>
+}

@@ -1,0 +1,89 @@
+import test_tabs { BrowserTab, becomes_true, css, role, wait }
+import ../player { open_saved, row, save_of }
+import ../rules/endgames { hopeless_game, long_game }
+
+with test_tabs
+
+const hold = "Hold an inquiry"
+
+const won_in_round_8 = "The war could still have been won in round 8. "
+  + "Rowing boat 3 to H9, and heeding the Admiral after that, wins by 184 fish to 183."
+
+fn finding(tab: BrowserTab) -> Text { tab.texts(css(".finding")).join("") }
+
+fn hold_inquiry(tab: BrowserTab) -> Text {
+  tab.click(hold)
+  expect becomes_true(10s, () => tab.count(css("progress")) == 0)
+  finding(tab)
+}
+
+test "an inquiry gives its round, move and score, and saves nothing" {
+  set_time_limit(3m)
+  tab = open_saved("principality", long_game(24), sea: 77)
+  keys = tab.stored_keys(:local)
+  expect hold_inquiry(tab) == won_in_round_8 and tab.texts(role(:status)).has(won_in_round_8)
+  expect tab.is_focused(css(".court"))
+  expect tab.stored(:local, "voyage") == save_of("principality", long_game(24), sea: 77)
+  expect tab.stored_keys(:local) == keys
+  tab.reload()
+  expect finding(tab) == "" and tab.is_visible(hold)
+}
+
+test "a tie has an inquiry" {
+  set_time_limit(3m)
+  tab = open_saved("principality", "{endgames.on_sea_64} 3J1", sea: 64)
+  expect hold_inquiry(tab)
+    == "The war could still have been won in round 9. "
+      + "Rowing boat 2 to C2, and heeding the Admiral after that, wins by 277 fish to 272."
+}
+
+test "the atlas of a win or of a game against a friend offers no inquiry" {
+  set_time_limit(2m)
+  (against, moves, sea) =
+    each(("kingdom", "{endgames.on_sea_65} 3B7", 65), ("duchy", "{endgames.on_sea_80} 2M8", 80))
+  tab = open_saved(against, moves, sea: sea)
+  expect tab.count(css(".verdict")) == 1 and not tab.is_visible(hold)
+}
+
+test "the longest inquiry shows its progress, lets the page answer, and finds no round" {
+  set_time_limit(5m)
+  tab = open_saved("empire", hopeless_game, sea: 27)
+  tab.click(hold)
+  expect becomes_true(10s, () => finding(tab) == "The inquiry is examining round 3…")
+  expect tab.attribute(css("progress"), "value") == "9"
+  tab.click("New game")
+  tab.click("Cancel")
+  expect becomes_true(10s, () => tab.count(css("progress")) == 0)
+  expect finding(tab) == "The inquiry finds that even the Admiral could not have won."
+  expect tab.count(css(".court button")) == 0
+}
+
+test "taking back stops an inquiry, and nothing appears then or in the next atlas" {
+  set_time_limit(3m)
+  tab = open_saved("empire", hopeless_game, sea: 27)
+  tab.click(hold)
+  wait(100ms)
+  expect finding(tab).starts_with("The inquiry is examining")
+  tab.click("Take back")
+  always(
+    () => finding(tab) == "" and tab.count(css("progress")) == 0,
+    () => {
+      row(tab, "K3", "J1")
+      wait(8s)
+    },
+  )
+
+  expect tab.texts(css(".verdict")) == ["The Empire of Skiff prevails, by 182 fish to 173."]
+  expect tab.is_visible(hold)
+}
+
+test "another tab's atlas gets nothing from an inquiry that's sitting or has finished" {
+  set_time_limit(3m)
+  tab = open_saved("principality", long_game(24), sea: 77)
+  tab.click(hold)
+  wait(each(50ms, 2s))
+  expect finding(tab) != ""
+  tab.store(:local, "voyage", save_of("empire", hopeless_game, sea: 27))
+  always(() => finding(tab) == "", () => wait(3s))
+  expect tab.is_visible(hold)
+}
