@@ -25,7 +25,13 @@ claim before session.play(move) {
 // Every save of the game goes through the one function that minds other tabs, and only `play` adds
 // a move. `toggle` claims that it leaves the game's key alone.
 claim never uses Storage.set except [session.save, watch.toggle]
-claim never uses session.save except [session.play, session.take_back, session.start]
+
+claim never uses session.save except [
+  session.play,
+  session.take_back,
+  session.return_to,
+  session.start,
+]
 
 view Page() {
   var listener = shortcuts.Listener()

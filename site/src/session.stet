@@ -2,7 +2,7 @@
 import json
 import storage
 import ./rules/fleet { Move }
-import ./rules/game { Game }
+import ./rules/game { Game, Round }
 import ./rules/rival { Rival }
 import ./rules/sea { Sea }
 import ./rules/survey { SeaNumber }
@@ -128,6 +128,14 @@ pub fn take_back() {
   if @has_lost_game { return }
   stop_playing_out()
   _ = save(@voyage.taken_back())
+}
+
+// Drops every move from red's in this round onward.
+pub fn return_to(round: Round) {
+  claim before save(next) { Voyage.back_to(round: round) returned next }
+
+  stop_playing_out()
+  _ = save(@voyage.back_to(round))
 }
 
 // Returns false if there's a newer game from another tab, which the player hasn't agreed to

@@ -2,10 +2,13 @@
 // the inquiry and drops its finding.
 import icons { Icon }
 import worker
+import widgets/dialog
 import ../inquiry { Inquiry, Stage, inquiry_into }
-import ../rules/game { round_count }
+import ../rules/game { Round, round_count }
+import ../session
 import ../voyage { Voyage }
 import ../words/advice
+import ./new_game { AtlasWarning }
 
 fn advance(inquiry: Inquiry) -> Stage {
   if await worker.run(() => inquiry.advance()) is some(stage) { return stage }
@@ -45,7 +48,27 @@ pub view Court(voyage: Voyage) {
           value={round_count - inquiry.round}
         ></progress>
       }
-      else => {}
+      some(:found(finding)) => <Return round={finding.round}/>
+      some(:hopeless) => {}
     }
   </section>
+}
+
+// The dialog goes with the atlas, so agreeing can't cut short a game that has replaced it.
+view Return(round: Round) {
+  var is_asking = false
+
+  <button on.click={@is_asking = true}><Icon name={icons.rewind}/>"Return to round {round}"</button>
+  if @is_asking {
+    <dialog.Dialog aria-label="Return to round {round}?" on.close={@is_asking = false}>
+      <form on.submit={session.return_to(round)}>
+        <h2>"Return to round {round}?"</h2>
+        <AtlasWarning/>
+        <footer>
+          <button type="button" on.click={@is_asking = false}>"Cancel"</button>
+          <button class="primary">"Return"</button>
+        </footer>
+      </form>
+    </dialog.Dialog>
+  }
 }

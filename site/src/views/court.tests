@@ -1,5 +1,6 @@
+import json
 import test_tabs { BrowserTab, becomes_true, css, role, wait }
-import ../player { open_saved, row, save_of }
+import ../player { counsel, open_saved, row, save_of }
 import ../rules/endgames { hopeless_game, long_game }
 
 with test_tabs
@@ -86,4 +87,76 @@ test "another tab's atlas gets nothing from an inquiry that's sitting or has fin
   tab.store(:local, "voyage", save_of("empire", hopeless_game, sea: 27))
   always(() => finding(tab) == "", () => wait(3s))
   expect tab.is_visible(hold)
+}
+
+fn open_finding() -> BrowserTab {
+  tab = open_saved("principality", long_game(24), sea: 77)
+  expect hold_inquiry(tab) == won_in_round_8
+  tab
+}
+
+fn has_saved(tab: BrowserTab, moves: Str) -> Bool {
+  json.decode<Voyage>(tab.stored(:local, "voyage") else panic("nothing is saved"))
+    == json.decode<Voyage>(save_of("principality", moves, sea: 77))
+}
+
+test "returning warns first, and canceling keeps the atlas and its finding" {
+  set_time_limit(3m)
+  tab = open_finding()
+  for key in ["escape", "enter"] {
+    tab.click("Return to round 8")
+    expect tab.texts(css("dialog .warning"))
+      == ["This replaces your atlas. Save it as a picture first if you want to keep it."]
+    expect tab.is_focused("Cancel")
+    tab.press(key)
+    expect tab.count(css("dialog")) == 0 and finding(tab) == won_in_round_8
+    expect has_saved(tab, long_game(24))
+  }
+}
+
+test "a player who returns and follows counsel wins by the score that was promised" {
+  set_time_limit(5m)
+  tab = open_finding()
+  tab.click("Return to round 8")
+  tab.click("Return")
+  expect tab.is_visible("Round 8 of 12") and has_saved(tab, long_game(14))
+  tab.reload()
+  expect tab.is_visible("Round 8 of 12")
+  for _ in 8..=12 {
+    tab.press("h")
+    expect counsel(tab) != ""
+    tab.press("enter")
+    wait(4500ms)
+  }
+
+  expect has_saved(tab, "{long_game(14)} 3H9 1I11 1I3 1H11 3I10 1G10 1J3 1D9 3I11 3F1")
+  expect tab.texts(css(".verdict")) == ["The Republic of Rowboat prevails, by 184 fish to 183."]
+  expect not tab.is_visible(hold)
+}
+
+test "if another tab has changed the game, returning shows that game and drops no move" {
+  set_time_limit(3m)
+  tab = open_finding()
+  tab.click("Return to round 8")
+  (count, is_heard) = each((22, false), (22, true), (2, false))
+  tab.store(
+    :local,
+    "voyage",
+    save_of("principality", long_game(count), sea: 77),
+    is_heard: is_heard,
+  )
+  if not is_heard { tab.click("Return") }
+  expect tab.count(css("dialog")) == 0 and tab.is_visible("Round {count / 2 + 1} of 12")
+  expect has_saved(tab, long_game(count))
+}
+
+test "the inquiry and its warning fit a phone" {
+  set_time_limit(3m)
+  tab = open_finding()
+  tab.resize(320, 640)
+  expect not tab.overflows_horizontally(css("html"))
+  tab.click("Return to round 8")
+  box = tab.bounding_box(css("dialog"))
+  expect box.x >= 0.0 and box.x + box.width <= 320.0
+  expect not tab.overflows_horizontally(css("dialog"))
 }

@@ -45,9 +45,7 @@ pub view NewGame(on.close) {
         <p class="warning" role="alert">"Choose a sea from 1 to {last_sea}."</p>
       }
       if @replaced.is_over() {
-        <p class="warning">
-          "This replaces your atlas. Save it as a picture first if you want to keep it."
-        </p>
+        <AtlasWarning/>
       } else if not @replaced.turns.is_empty() {
         <p class="warning">"This abandons the game that you’re playing."</p>
       }
@@ -57,4 +55,10 @@ pub view NewGame(on.close) {
       </footer>
     </form>
   </dialog.Dialog>
+}
+
+pub view AtlasWarning() {
+  <p class="warning">
+    "This replaces your atlas. Save it as a picture first if you want to keep it."
+  </p>
 }
