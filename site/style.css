@@ -126,6 +126,11 @@ dialog.help { width: min(40rem, 100vw - 1rem) }
 .opponents label { padding: 0.45rem 0.7rem; border: 1px solid var(--rule); border-radius: 4px; cursor: pointer }
 .opponents label:has(:checked) { border-color: var(--primary); background: #fffaf0 }
 
+/* The page scrolls anyway in so low a window, so the gazette needn't give way to the Admiralty. */
+@media (max-height: 560px) {
+  .gazette { min-height: 15rem }
+}
+
 @media (max-width: 640px), (orientation: portrait) {
   .game { max-width: 48rem; margin: 0 auto; grid-template: "masthead" "score" "sea" "admiralty" "controls" "gazette" / minmax(0, 1fr); gap: 0.6rem; padding: 0.6rem 0.4rem }
   .masthead h1 { font-size: 1.7rem }

@@ -91,6 +91,26 @@ test "after counsel, a refused click still says why, and a finger can row the co
   expect guidance(tab) == "The Republic rows to H10."
 }
 
+test "the page's rules have the lookout, counsel and the inquiry, and both keys" {
+  tab = open_saved("kingdom", "")
+  tab.click("Rules")
+  expect tab.texts(css(".help ul b")) == ["The lookout", "Ask the Admiral", "Hold an inquiry"]
+  expect ["L", "H"].all(key => tab.texts(css(".help kbd")).has(key))
+}
+
+test "on a phone the Admiralty fits, and never moves the chart" {
+  set_time_limit(2m)
+  tab = open_saved("principality", long_game(20), sea: 77)
+  tab.resize(each(320, 360), 900)
+  before = tab.bounding_box(chart())
+  tab.click("Lookout")
+  tab.click("Ask the Admiral")
+  expect counsel(tab) == to_h10 and tab.bounding_box(chart()) == before
+  expect not tab.overflows_horizontally(css("html"))
+  tab.click("Rules")
+  expect not tab.overflows_horizontally(css("dialog"))
+}
+
 test "counsel goes when another tab changes the game" {
   set_time_limit(2m)
   tab = open_saved("principality", long_game(20), sea: 77)

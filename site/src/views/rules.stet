@@ -43,6 +43,25 @@ pub view Help(on.close) {
       <li>"A shoal that nobody claims goes back to one fish too."</li>
       <li>"The buoy never moves, no two vessels share a point, and you can’t pass."</li>
     </ul>
+    <h3>"The Admiralty"</h3>
+    <ul>
+      <li>
+        <b>"The lookout "</b>
+        "puts a warning triangle on each of your grounds that the other nation could dispute with "
+        "its next move, and outlines the worst wedge with a zigzag. It follows the move that you’re "
+        "aiming. A haul follows blue’s move, so blue’s dangers go by the next round’s shoals and rope."
+      </li>
+      <li>
+        <b>"Ask the Admiral "</b>
+        "as often as you like, for the move that the Empire would make in your place. It’s aimed "
+        "for you, and marked with a star. Press Enter or the star to row it, or choose another."
+      </li>
+      <li>
+        <b>"Hold an inquiry "</b>
+        "from the atlas, if you lose or tie against a rival. It finds the latest round from which "
+        "heeding the Admiral would have won, and offers to take you back there."
+      </li>
+    </ul>
     <h3>"Keys"</h3>
     <p>"Once a boat is picked, the arrow keys aim it, Enter rows and Escape lets it go."</p>
     <shortcuts.Sheet commands={commands.all}/>
