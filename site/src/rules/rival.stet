@@ -66,6 +66,7 @@ fn Rival.rank(self, sea: Sea, side: Side, round: Int) -> List<Plan> {
   claim every plan in result { refusal(sea, side, plan.move, rope_in_round(round)) is none }
   claim result.size == legal_moves(sea, side, rope_in_round(round)).size
   claim every plan in result { plan.worth == @rate(sea, side, round, plan.move) }
+  claim every plan in result { is_rating(self, sea, side, round, plan.move, plan.worth) }
   claim every move: Move {
     refusal(sea, side, move, rope_in_round(round)) is not none
       or any plan in result { plan.move == move }
@@ -112,14 +113,35 @@ pub fn Rival.plans(self, game: Game) -> List<Plan> {
   }
 
   if game.is_over() { return [] }
-  var plans = @rank(game.sea, game.to_move(), game.round())
-  if game.turns.size == 2 * round_count - 1 {
-    // The sort is stable, so moves with the same outcome stay as they were ranked.
-    lead = game.score(:east) - game.score(:west)
-    plans.sort_by(plan => -outcome(lead, game.sea.after(:east, plan.move)))
+  ranked = @rank(game.sea, game.to_move(), game.round())
+  if game.turns.size == 2 * round_count - 1 { best_finish_first(game, ranked) } else { ranked }
+}
+
+// The sort is stable, so last moves with the same outcome stay as they were ranked.
+fn best_finish_first(game: Game, ranked: [Plan]) -> List<Plan> {
+  proved require game.turns.size == 23
+  proved require every plan in ranked { game.refusal(plan.move) is none }
+  proved require every later in 0..ranked.size {
+    every earlier in 0..later {
+      (ranked[later].worth, -rope_after(game.sea, :east, ranked[later].move))
+        <= (ranked[earlier].worth, -rope_after(game.sea, :east, ranked[earlier].move))
+    }
   }
 
-  plans
+  claim every plan in result { ranked.has(plan) }
+  claim every plan in ranked { result.has(plan) }
+  claim every plan in result {
+    first = result[0]
+    (finish_of(game, plan.move), plan.worth, -rope_after(game.sea, :east, plan.move))
+      <= (finish_of(game, first.move), first.worth, -rope_after(game.sea, :east, first.move))
+  }
+
+  lead = game.score(:east) - game.score(:west)
+  prove every plan in ranked {
+    finish_of(game, plan.move) == outcome(lead, game.sea.after(:east, plan.move))
+  }
+
+  ranked.sorted_by(plan => -outcome(lead, game.sea.after(:east, plan.move)))
 }
 
 // 1 if the east wins, 0 if it ties and -1 if it loses, given its lead before the last haul.
