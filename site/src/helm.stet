@@ -61,6 +61,9 @@ pub fn let_go() {
 
 // Picks the boat that the Admiral would row, and aims it.
 pub fn ask_admiral() {
+  claim never uses session.play
+  claim never uses Storage.set
+
   if not session.awaits_player { return }
   move = rival.counsel(session.game)
   select(move.boat)

@@ -130,11 +130,10 @@ pub fn take_back() {
   _ = save(@voyage.taken_back())
 }
 
-// Drops every move from red's in this round onward.
+// Drops every move from red's in this round onward. It's for the atlas, where nothing is under way.
 pub fn return_to(round: Round) {
   claim before save(next) { Voyage.back_to(round: round) returned next }
 
-  stop_playing_out()
   _ = save(@voyage.back_to(round))
 }
 

@@ -11,7 +11,8 @@ pub live is_reporting = @is_posted and session.awaits_player
 pub live danger: Danger? = if @is_reporting { look_out(session.game, helm.proposal) } else { none }
 
 pub fn toggle() {
-  // It never changes the saved game.
+  // It never moves a boat or changes the saved game.
+  claim never uses session.play
   claim before Storage.set(_, key, _) { key == "lookout" }
 
   @is_posted = not @is_posted

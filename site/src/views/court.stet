@@ -26,6 +26,9 @@ pub view Court(voyage: Voyage) {
   task sit {
     run while @stage is some(:sitting(_))
 
+    claim never uses session.play
+    claim never uses Storage.set
+
     while @stage is some(:sitting(inquiry)) { @stage = await advance(inquiry) }
   }
 
