@@ -7,7 +7,7 @@ A game for a web page. You have declared three rowboats and a buoy to be a sover
     stet prove
     stet release        # writes the site to site/dist
 
-Drag a boat to a gold mark, or click the boat and then the mark. The chart and both hauls show what a move would do before you make it. With a keyboard, 1, 2 and 3 pick a boat, the arrows aim and Enter rows. **New game** offers three rivals, or a friend at the same screen, on any of 9,999 seas. The game is saved in your browser, and moves can be taken back.
+Drag a boat to a gold mark, or click the boat and then the mark. The chart and both hauls show what a move would do before you make it. With a keyboard, 1, 2 and 3 pick a boat, the arrows aim and Enter rows. **New game** offers three rivals, or a friend at the same screen, on any of 9,999 seas. The game is saved in your browser, and moves can be taken back. **Lookout** (L) shows a wedge coming, **Ask the Admiral** (H) suggests a move, and after a defeat **Hold an inquiry** says where the war was lost.
 
 It's written in Stet, whose pages are experimental. It has been tried only in Chromium.
 
@@ -34,9 +34,9 @@ It's written in Stet, whose pages are experimental. It has been tried only in Ch
 Looking out, asking and holding an inquiry never move a boat or change the saved game.
 
 - **The lookout** is turned on and off by its button or L. It starts off, and the browser remembers the choice apart from the game. It shows on a person's turn, and at no other time. It goes by the move that's previewed or, with no legal move in hand, by the boats as they stand.
-- A ground is in danger if the mover holds it alone, and the other nation could dispute it by one legal move on its next turn. A haul follows blue's move, so blue's dangers go by the next round's shoals and rope, and in round 12 it has none. They're listed by column and then by row.
-- The worst wedge is the move that would spoil the most of those fish. Ties go to the least rope, then the lowest boat, the northmost point and the westmost. Rope is measured as it is for a move, with each side rounded up to a millionth of a league.
-- **Counsel,** from **Ask the Admiral** or H, is the move that the Empire would choose in the mover's place. It's named, picked and aimed, and Enter rows it. Its words and its mark stay until the position changes. The pointer aims that boat as it does any other, and when it leaves the chart the aim goes back to the counsel. Asking does nothing unless it's a person's turn.
+- A ground is in danger if the mover holds it alone, and the other nation could dispute it by one legal move on its next turn. A haul follows blue's move, so blue's dangers go by the next round's shoals and rope, and in round 12 it has none. They're listed by column and then by row, and each has a warning triangle on the chart.
+- The worst wedge, outlined with a zigzag, is the move that would spoil the most of those fish. Ties go to the least rope, then the lowest boat, the northmost point and the westmost. Rope is measured as it is for a move, with each side rounded up to a millionth of a league.
+- **Counsel,** from **Ask the Admiral** or H, is the move that the Empire would choose in the mover's place. It's named, picked and aimed, and Enter rows it. Its words and its star stay until the position changes. The pointer takes over the aim once it moves to another point, and when it leaves the chart that boat is aimed at the star again. Asking does nothing unless it's a person's turn.
 - **The inquiry** is offered by the atlas of a game that was lost or tied against a rival. It finds the latest round from which red would have won by following counsel to the end, against the rival's real replies. A tie isn't a win. It stops if the game changes, and its finding isn't saved.
 - Returning to that round first warns that it replaces the atlas. It drops every move from red's in that round onward, and saves as a take-back does.
 
@@ -51,7 +51,11 @@ These hold for every input, in calls that return.
 - **The rope.** It's 16 leagues long in the first round and gains one in each, and no fleet ever needs more than it has, even at the start. What a fleet needs is the length of the border around the very waters that score, with each side rounded up to a millionth of a league. Waters that are only a line have two sides, out and back. The border that's drawn, and its area, are only tested.
 - **The rivals.** A rival's plans have every legal move, and no other. Each is rated as the rules above say: in full for the grounds that it would hold alone, at 60% to 90% for those in dispute, and for no haul after the twelfth round. So if one of the grounds that it holds falls into dispute, the same border is always worth less. On the game's last move, the first plan wins if any legal move does, and loses only if they all do. No plan is rated above the first, or the same for less rope, unless it's a last move with a worse result. That the Empire alone looks a move ahead is proved too, but each rival's own share, cost of rowing and number of hauls are only tested.
 - **A rival's turn.** Each opponent has the rival of its own name. Given a rival and a position, the page chooses that rival's first plan. Only the rival's task and the player's helm can play a move, and it's either that choice or one that the rules have allowed. A reply plays exactly one move unless it's stopped first, as by a take-back, and never more. That both are given the current opponent and position, that each starts only on its own turn, and that the helm moves once, is only tested.
-- **Saved games.** A replay starts from its sea, and plays the saved moves in order until one is refused. Saving a move keeps those that were accepted, and taking back drops just the last person's move and any rival's reply. Every save goes through one function. That it keeps another tab's newer game is only tested, as is reading the browser's storage.
+- **Saved games.** A replay starts from its sea, and plays the saved moves in order until one is refused. Saving a move keeps those that were accepted, and taking back drops just the last person's move and any rival's reply. Returning to a round keeps just the moves before it. Every save of the game goes through one function, and the only other write is the lookout's, to its own key. That a save keeps another tab's newer game is only tested, as is reading the browser's storage.
+- **The lookout.** Its report has every ground in danger and no other, in order, with the worst wedge by all five tests and that wedge's fish. It goes by a legal move in hand or else the boats as they stand, and for blue by the next round's shoals and rope. Whatever reply the game then accepts newly disputes only grounds in the report for that move, and spoils no more fish than it gave. That the page passes it the move that's previewed, and when it shows, are only tested, as are its words and marks.
+- **Counsel.** It's the Empire's first plan for the nation that's to move, and is legal. That the page asks about the current position, and names and aims that move, is only tested.
+- **The inquiry.** There's one exactly for a finished game that red lost or tied against a rival. If red starts from the save that returning makes, and plays counsel against that rival's first plans, it wins by exactly the finding's score, and the first of those moves is the finding's. No later round wins, and it finds none only if no round does. That the inquiry comes to an end, that the page shows its finding and returns to that round, and that saving each move and replaying it gives that same game, are only tested.
+- **Help changes nothing.** Turning the lookout on or off, asking and running an inquiry never play a move or write the saved game.
 - **The atlas.** A game's record is the turns and rounds that were played. There's one plate for each round, in order, and the verdict gives both scores and names the nation with more fish, or a tie. The saved picture is painted from those rounds in that order, and that verdict and each plate's title are written on it. The nations' names, the wording of the titles, where things land on the sheet and how they look are only tested.
 
 The claims about the page's moves, its saves and its picture rely on Stet's model of a page, which is experimental.
@@ -66,6 +70,9 @@ The claims about the page's moves, its saves and its picture rely on Stet's mode
 - The notice of a save that can't be read, and that only a move or a launch replaces that save. The notice is an alert, but no screen reader has been tried.
 - The New game dialog's warning after each move of a game, and its focus for each opponent.
 - The tags under boats, by counting the fish on every one in an atlas, and on the chart at a desktop's width and a phone's.
+- The lookout against a model that plays every reply, and the inquiry against one that plays on from the save, for each rival.
+- The triangles, the zigzag and the star, by their pixels at a desktop's width and a phone's. The Admiralty's words are in status regions, but no screen reader has been tried.
+- That an inquiry stops when the game changes, and that returning warns first. Page tests have no real worker, so the longest inquiry was timed by hand in Chromium. It took 1.5 seconds, or 3 when the worker couldn't be loaded and it ran between frames, and never held up the page for more than 25 ms.
 - The rest of what the page does and shows. Tests in Chromium use the pointer, fingers and keys, hold keys down, interrupt moves, reload, and open a second tab or miss its saves. They read back each opponent's reply, the scoreboard, the gazette, the atlas and sample pixels of the maps.
 - The saved picture, which the tests decode. They find every boat on its thirteen maps, and see that its verdict changes with the opponent's name only when the opponent has won. They can't read its letters, so they see only that every plate has a title, and that the last one follows the last round.
 
@@ -75,11 +82,13 @@ It's all in site/src.
 
 | Where | What |
 |-|-|
-| rules/ | The game and the rivals, with their claims. Nothing here knows about the page. convexity, border and rating have only definitions and proofs |
+| rules/ | The game, the rivals and the lookout, with their claims. Nothing here knows about the page. convexity, border, rating and peril have only definitions and proofs |
 | words/ | The advice, the gazette's news and the atlas's captions |
 | paint/ | The drawing on the canvases |
 | voyage.stet, session.stet | What's saved, and whose turn it is on the screen |
-| helm.stet, commands.stet | The move that a player has in hand, and the keys |
+| helm.stet, commands.stet | The move that a player has in hand, the Admiral's counsel, and the keys |
+| watch.stet | Whether the lookout is on, and what it sees |
+| inquiry.stet | The search for a round that could have been won, which views/court.stet runs in a worker |
 | views/, app.stet | The markup |
 
 The page uses Stet's look, icons, dialog, shortcuts, toasts and data_table. It leaves out extra/undo, since a game is saved as its moves and taking back just drops the last of them, which still works after a reload. It leaves out extra/zoomable, since the whole chart fits a phone and a drag on it rows a boat, and tooltips, since every control has its words on it.
