@@ -48,8 +48,9 @@ pub view Help(on.close) {
       <li>
         <b>"The lookout "</b>
         "puts a warning triangle on each of your grounds that the other nation could dispute with "
-        "its next move, and outlines the worst wedge with a zigzag. It follows the move that you’re "
-        "aiming. A haul follows blue’s move, so blue’s dangers go by the next round’s shoals and rope."
+        "its next move, and outlines the worst wedge with a zigzag. It follows the move that "
+        "you’re aiming. A haul follows blue’s move, so blue’s dangers go by the next round’s "
+        "shoals and rope."
       </li>
       <li>
         <b>"Ask the Admiral "</b>
