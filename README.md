@@ -7,7 +7,7 @@ A game for a web page. You have declared three rowboats and a buoy to be a sover
     stet prove
     stet release        # writes the site to site/dist
 
-Drag a boat to a gold mark, or click the boat and then the mark. The chart and both hauls show what a move would do before you make it. With a keyboard, 1, 2 and 3 pick a boat, the arrows aim and Enter rows. **New game** offers three rivals, or a friend at the same screen, on any of 9,999 seas. The game is saved in your browser, and moves can be taken back. **Lookout** (L) shows a wedge coming, **Ask the Admiral** (H) suggests a move, and after a defeat **Hold an inquiry** says where the war was lost.
+Drag a boat to a gold mark, or click the boat and then the mark. The chart and both hauls show what a move would do before you make it. With a keyboard, 1, 2 and 3 pick a boat, the arrows aim and Enter rows. **New game** offers three rivals, or a friend at the same screen, on any of 9,999 seas. The game is saved in your browser, and moves can be taken back. **Lookout** (L) shows a wedge coming, **Ask the Admiral** (H) suggests a move, which the atlas owns up to, and after a defeat **Hold an inquiry** says where the war was lost.
 
 It's written in Stet, whose pages are experimental. It has been tried only in Chromium.
 
@@ -23,22 +23,31 @@ It's written in Stet, whose pages are experimental. It has been tried only in Ch
 - The Duchy counts one haul, and takes off a little for a long row. The Principality counts two hauls and the Empire three, as if the shoals grew in peace, but never one after the twelfth round. The Empire also adds the best move that it could make next, once the shoals have grown, as if you stayed still.
 - On the game's last move, a rival takes a move that wins, or failing that, one that ties. Among the moves with that result it chooses as always, by its rating and then by the least rope, so it doesn't chase a wider margin.
 - A ground that's under a boat gets a tag on every map, which shows each of its fish in the holder's color, and no numeral. Disputed fish are gray and struck out.
-- A game is saved as its sea's number and its moves, so a sea's layout must never change. A saved move stays as it was played, and taking one back has no redo.
+- A game is saved as its sea's number, its moves and its record of asking the Admiral, so a sea's layout must never change. Every game that has been saved must still open, with the same moves. A saved move stays as it was played, and taking one back has no redo.
 - If the save can't be read, the page shows a fresh game and says so. The notice stays, and the save is left as it is, until the player moves or launches a game.
 - **New game** opens with the focus on the chosen opponent. It warns that it will abandon an unfinished game, or replace a finished game's atlas.
-- A tab only saves over the game that it shows. If another tab has changed the game first, this one shows that game, and drops its own move or take-back. **Launch** then has to be pressed again.
+- A tab only saves over the game that it shows. If another tab has changed the game first, this one shows that game, and drops its own move, take-back or request for counsel. **Launch** then has to be pressed again.
 - A shortcut acts once, however long its key is held. The arrows repeat.
 
 ### The Admiralty
 
-Looking out, asking and holding an inquiry never move a boat or change the saved game.
+Looking out, asking and holding an inquiry never move a boat. Only asking changes the saved game, and only its record.
 
 - **The lookout** is turned on and off by its button or L. It starts off, and the browser remembers the choice apart from the game. It shows on a person's turn, and at no other time. It goes by the move that's previewed or, with no legal move in hand, by the boats as they stand.
 - A ground is in danger if the mover holds it alone, and the other nation could dispute it by one legal move on its next turn. A haul follows blue's move, so blue's dangers go by the next round's shoals and rope, and in round 12 it has none. They're listed by column and then by row, and each has a warning triangle on the chart.
 - The worst wedge, outlined with a zigzag, is the move that would spoil the most of those fish. Ties go to the least rope, then the lowest boat, the northmost point and the westmost. Rope is measured as it is for a move, with each side rounded up to a millionth of a league.
-- **Counsel,** from **Ask the Admiral** or H, is the move that the Empire would choose in the mover's place. It's named, picked and aimed, and Enter rows it. Its words and its star stay until the position changes. The pointer takes over the aim once it moves to another point, and when it leaves the chart that boat is aimed at the star again. Asking does nothing unless it's a person's turn.
+- **Counsel,** from **Ask the Admiral** or H, is the move that the Empire would choose in the mover's place. It's named, picked and aimed, and Enter rows it. Its words and its star stay until the position changes or a game is launched. The pointer takes over the aim once it moves to another point, and when it leaves the chart that boat is aimed at the star again. Asking does nothing unless it's a person's turn.
 - **The inquiry** is offered by the atlas of a game that was lost or tied against a rival. It finds the latest round from which red would have won by following counsel to the end, against the rival's real replies. A tie isn't a win. It stops if the game changes, and its finding isn't saved.
 - Returning to that round first warns that it replaces the atlas. It drops every move from red's in that round onward, and saves as a take-back does.
+
+### Owning up
+
+The atlas never names a round in which that nation didn't ask. Owning up costs no fish: the same moves give the same replies, scores and verdict, whatever the record says.
+
+- A nation has consulted the Admiral in a round if its player asked during that turn, whichever move was then rowed. Asking twice counts once. Asking when it's no person's turn doesn't count, and nor does the lookout, an inquiry or happening on the Admiral's move.
+- The record of those rounds is saved with the game, as soon as the player asks. Taking back and returning to an inquiry's round keep it. Launching a game wipes it, even on the same sea. A game that was saved without a record starts with an empty one.
+- While a save can't be read, asking leaves it as it is. The round is saved with the player's first move, so a reload before that move forgets it.
+- Under its verdict, the atlas and its picture give a sentence for each nation that consulted, red's first, and never one for a rival. The rounds are in rising order: "The Republic consulted the Admiral in round 11.", "in rounds 11 and 12.", "in rounds 8, 9 and 12." or, for all twelve, "in every round."
 
 ## What's proved
 
