@@ -1,11 +1,22 @@
 // All that's saved of a game. The rules work out the rest by playing its moves again.
 import json { Json }
-import ./rules/fleet { Move }
+import ./rules/fleet { Move, Side }
 import ./rules/game { Game, Round }
 import ./rules/survey { SeaNumber }
 import ./words/nations { Opponent }
 
-pub data Voyage { sea: SeaNumber, opponent: Opponent, moves: List<Move> = [] }
+// A turn on which a player asked the Admiral.
+pub data Consultation { side: Side, round: Round }
+
+pub Consultation is Json
+
+pub data Voyage {
+  sea: SeaNumber,
+  opponent: Opponent,
+  moves: List<Move> = [],
+  // This outlasts the moves that are taken back, so its rounds may be in any order.
+  consulted: List<Consultation> = [],
+}
 
 pub Voyage is Json
 
@@ -17,10 +28,32 @@ pub fn Voyage.game(self) -> Game {
   Game.replay(@sea, @moves)
 }
 
+// The turn that's being played.
+fn Voyage.turn(self) -> Consultation {
+  game = @game()
+  Consultation { side: game.to_move(), round: Round(game.round()) }
+}
+
+// Records that the nation that's to move has asked the Admiral.
+pub fn Voyage.with_consultation(self) -> Voyage {
+  spec played = @game().turns.size
+  claim every asked: Consultation {
+    turn = 2 * (asked.round - 1) + if asked.side == :west { 0 } else { 1 }
+    result.consulted.has(asked) == (@consulted.has(asked) or turn == played)
+  }
+
+  // Owning up costs no fish.
+  claim result == Voyage { ..self, consulted: result.consulted }
+  claim result.game() == @game()
+
+  if @game().is_over() or @consulted.has(@turn()) { return self }
+  Voyage { ..self, consulted: @consulted + [@turn()] }
+}
+
 // Saved moves may have been edited by hand. Any that the rules refused are dropped here, or they
 // would block every move after them.
 pub fn Voyage.with_move(self, move: Move) -> Voyage {
-  claim result.sea == @sea and result.opponent == @opponent
+  claim result.sea == @sea and result.opponent == @opponent and result.consulted == @consulted
   claim result.moves == @moves[..@game().turns.size] + [move]
 
   Voyage { ..self, moves: @game().turns.map(turn => turn.move) + [move] }
@@ -43,7 +76,7 @@ pub fn Voyage.taken_back(self) -> Voyage {
 
 // Goes back to just before red's move in this round.
 pub fn Voyage.back_to(self, round: Round) -> Voyage {
-  claim result.sea == @sea and result.opponent == @opponent
+  claim result.sea == @sea and result.opponent == @opponent and result.consulted == @consulted
   claim result.moves == @moves[..min(2 * round - 2, @moves.size)]
 
   Voyage { ..self, moves: @moves[..min(2 * (round - 1), @moves.size)] }

@@ -6,6 +6,8 @@ import ./rope
 
 pub type Side = west | east
 
+pub Side is Json
+
 pub fn Side.other(self) -> Side {
   if self == :west { :east } else { :west }
 }
