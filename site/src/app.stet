@@ -29,6 +29,7 @@ claim never uses Storage.set except [session.save, watch.toggle]
 claim never uses session.save except [
   session.play,
   session.take_back,
+  session.record_consultation,
   session.return_to,
   session.start,
 ]

@@ -62,9 +62,9 @@ pub fn let_go() {
 // Picks the boat that the Admiral would row, and aims it.
 pub fn ask_admiral() {
   claim never uses session.play
-  claim never uses Storage.set
+  claim never uses Storage.set except [session.record_consultation]
 
-  if not session.awaits_player { return }
+  if not session.awaits_player or not session.record_consultation() { return }
   move = rival.counsel(session.game)
   select(move.boat)
   (@counsel, @aim) = (move, move.to)
@@ -72,8 +72,20 @@ pub fn ask_admiral() {
 
 // A boat that was chosen or counseled in one position means nothing in the next.
 task forget_choice {
-  restart on session.voyage
+  restart on session.voyage.without_record()
 
+  forget()
+}
+
+// Launching the same sea in round 1 wipes the record and leaves the position. The new game mustn't
+// keep help that its atlas wouldn't own up to.
+task withdraw_counsel {
+  run while @counsel is not none and not session.voyage.has_mover_consulted()
+
+  forget()
+}
+
+fn forget() {
   let_go()
   @counsel = none
 }

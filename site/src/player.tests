@@ -1,5 +1,7 @@
 // What a person does with the page, for its tests.
+import json
 import test_tabs { BrowserTab, TestColor, css, open_blank_tab, wait }
+import ./voyage { Voyage }
 
 pub fn chart() -> Text { css("#chart") }
 
@@ -25,8 +27,8 @@ pub fn open_game() -> BrowserTab {
   tab
 }
 
-// A game in the text that the page has always saved. Each move is a boat's number and where it
-// goes, as in "1E2".
+// A game in the text that the page saved before it kept a record of asking. Each move is a boat's
+// number and where it goes, as in "1E2".
 pub fn save_of(opponent: Str, moves: Str, sea: Int = 1) -> Text {
   saved = moves.words().list().map(move => {
     y = (move[2..].to_int() else panic("no such row")) - 1
@@ -40,6 +42,20 @@ pub fn open_saved(opponent: Str, moves: Str, sea: Int = 1) -> BrowserTab {
   tab = open_first_visit()
   tab.store(:local, "voyage", save_of(opponent, moves, sea: sea))
   tab
+}
+
+pub fn saved_game(tab: BrowserTab) -> Voyage {
+  json.decode<Voyage>(tab.stored(:local, "voyage") else panic("nothing is saved"))
+}
+
+// The saved record of asking the Admiral, as in "west 11, east 11".
+pub fn saved_record(tab: BrowserTab) -> Text {
+  saved_game(tab).consulted.map(asked => "{asked.side.name} {asked.round}").join(", ")
+}
+
+// Whether just this game is saved, with just this record.
+pub fn has_save(tab: BrowserTab, save: Str, record: Str) -> Bool {
+  saved_game(tab).without_record() == json.decode<Voyage>(save) and saved_record(tab) == record
 }
 
 // The pixel for a point such as "C4", worked out apart from the page's own layout.

@@ -28,7 +28,10 @@ var is_behind = false
 var has_moved_on = false
 pub live has_lost_game = @saved.is_unreadable and not @has_moved_on
 
-pub live voyage = @saved.value
+// The fresh game that's shown meanwhile. It keeps the record of asking until a move saves that.
+var stand_in = first_voyage
+
+pub live voyage = if @has_lost_game { @stand_in } else { @saved.value }
 pub live opponent = @voyage.opponent
 
 // A move is saved at once, but the page shows the game without it until the boat has arrived.
@@ -91,7 +94,7 @@ task catch_up {
 }
 
 fn follow_other_tab() {
-  (@last_stored, @has_moved_on) = (@voyage, false)
+  (@last_stored, @has_moved_on, @stand_in) = (@saved.value, false, first_voyage)
   stop_playing_out()
 }
 
@@ -128,6 +131,19 @@ pub fn take_back() {
   if @has_lost_game { return }
   stop_playing_out()
   _ = save(@voyage.taken_back())
+}
+
+// Records that the player has asked the Admiral. Returns false if there's a newer game from
+// another tab, in which they haven't.
+pub fn record_consultation() -> Bool {
+  claim before save(next) { Voyage.with_consultation returned next }
+
+  asked = @voyage.with_consultation()
+  if not @has_lost_game { return save(asked) }
+
+  // Saving would replace what can't be read.
+  @stand_in = asked
+  true
 }
 
 // Drops every move from red's in this round onward. It's for the atlas, where nothing is under way.

@@ -2,8 +2,8 @@ import json
 import test_tabs { BrowserTab, css, open_tab, role, wait }
 import ./commands
 import ./player {
-  click_on, counsel, figures, guidance, lookout, open_first_visit, open_game, open_saved, row,
-  save_of, start_game,
+  click_on, counsel, figures, guidance, has_save, lookout, open_first_visit, open_game, open_saved,
+  row, save_of, saved_game, saved_record, start_game,
 }
 import ./rules/endgames
 
@@ -135,10 +135,6 @@ test "random clicks, keys and reloads never break the page" {
   tab.run_random_steps(40)
 }
 
-fn saved_game(tab: BrowserTab) -> Voyage {
-  json.decode<Voyage>(tab.stored(:local, "voyage") else panic("nothing is saved"))
-}
-
 test "every rival answers a move with exactly one of its own" {
   set_time_limit(2m)
   tab = open_saved(each("duchy", "principality", "empire"), "")
@@ -164,11 +160,11 @@ test "a move in a tab that's behind doesn't erase the rounds that another tab ha
 }
 
 // Everything that saves the game.
-type Step = row | reply | take_back | launch
+type Step = row | reply | take_back | ask | launch
 
 test "a tab only ever saves over the game that it shows, and otherwise catches up" {
   set_time_limit(3m)
-  step = each(Step.row, Step.reply, Step.take_back, Step.launch)
+  step = each(Step.row, Step.reply, Step.take_back, Step.ask, Step.launch)
   (newest, round) = each(
     (save_of("duchy", "1E2 1I10 3F6 3J4 3H6 3I3"), "Round 4 of 12"),
     (save_of("duchy", ""), "Round 1 of 12"),
@@ -181,12 +177,50 @@ test "a tab only ever saves over the game that it shows, and otherwise catches u
     :row => row(tab, "A6", "B6")
     :reply => {}
     :take_back => tab.click("Take back")
+    :ask => tab.press("h")
     :launch => start_game(tab, "Empire of Skiff", "7")
   }
 
   wait(2s)
   expect saved_game(tab) == json.decode<Voyage>(newest)
-  expect tab.texts(css(".rounds h2")) == [round]
+  expect tab.texts(css(".rounds h2")) == [round] and counsel(tab) == ""
+}
+
+test "a tab that hasn't heard of another's asking doesn't wipe it from the record" {
+  set_time_limit(2m)
+  tab = open_saved("kingdom", "1E2 1I10")
+  asked = saved_game(tab).with_consultation()
+  tab.store(:local, "voyage", json.encode(asked), is_heard: false)
+  row(tab, "C8", "F6")
+  expect saved_game(tab) == asked
+  row(tab, "C8", "F6")
+  expect has_save(tab, save_of("kingdom", "1E2 1I10 3F6"), "west 2")
+}
+
+test "two tabs share one record, and asking in one leaves the other's move in hand" {
+  set_time_limit(2m)
+  tab = open_saved("kingdom", "1E2 1I10")
+  other = open_first_visit()
+  click_on(other, "C8")
+  tab.press("h")
+  expect guidance(other) == "Row boat 3 to any gold mark." and counsel(other) == ""
+  click_on(other, "F6")
+  wait(1s)
+  other.press("h")
+  tab.press("h")
+  expect counsel(tab) != "" and counsel(other) == counsel(tab)
+  expect has_save(tab, save_of("kingdom", "1E2 1I10 3F6"), "west 2, east 2")
+}
+
+test "asking that couldn't be saved still gets counsel, and is saved with the next move" {
+  set_time_limit(2m)
+  tab = open_saved("kingdom", "1E2 1I10")
+  tab.set_storage_full(true)
+  tab.press("h")
+  expect counsel(tab) != "" and saved_record(tab) == ""
+  tab.set_storage_full(false)
+  row(tab, "C8", "F6")
+  expect has_save(tab, save_of("kingdom", "1E2 1I10 3F6"), "west 2")
 }
 
 test "a tab catches up however it came by its game, even with one that it has shown before" {
@@ -287,6 +321,22 @@ test "the lookout and the Admiral leave a save that can't be read, and its notic
   expect lookout(tab) == "No ground is in danger."
   expect counsel(tab) == "The Admiral counsels boat 1 to E2."
   expect tab.is_visible(notice) and tab.stored(:local, "voyage") == cut_short
+}
+
+test "asking while the save can't be read is saved with the first move, in that game alone" {
+  set_time_limit(2m)
+  tab = open_unreadable(cut_short)
+  tab.press("h")
+  ending = each("kept", "launched", "replaced")
+  if ending == "launched" { start_game(tab, "Principality of Pedalo", "1") }
+  if ending == "replaced" {
+    tab.store(:local, "voyage", save_of("duchy", ""))
+    tab.store(:local, "voyage", cut_short)
+  }
+
+  expect (counsel(tab) != "") == (ending == "kept")
+  row(tab, "C4", "E2")
+  expect has_save(tab, save_of("principality", "1E2"), if ending == "kept" { "west 1" } else { "" })
 }
 
 test "a first visit has no notice" { expect not open_first_visit().is_visible(notice) }

@@ -28,11 +28,16 @@ pub fn Voyage.game(self) -> Game {
   Game.replay(@sea, @moves)
 }
 
+// All that decides the position on the chart.
+pub fn Voyage.without_record(self) -> Voyage { Voyage { ..self, consulted: [] } }
+
 // The turn that's being played.
 fn Voyage.turn(self) -> Consultation {
   game = @game()
   Consultation { side: game.to_move(), round: Round(game.round()) }
 }
+
+pub fn Voyage.has_mover_consulted(self) -> Bool { @consulted.has(@turn()) }
 
 // Records that the nation that's to move has asked the Admiral.
 pub fn Voyage.with_consultation(self) -> Voyage {
@@ -46,7 +51,7 @@ pub fn Voyage.with_consultation(self) -> Voyage {
   claim result == Voyage { ..self, consulted: result.consulted }
   claim result.game() == @game()
 
-  if @game().is_over() or @consulted.has(@turn()) { return self }
+  if @game().is_over() or @has_mover_consulted() { return self }
   Voyage { ..self, consulted: @consulted + [@turn()] }
 }
 

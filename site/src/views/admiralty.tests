@@ -1,5 +1,8 @@
 import test_tabs { css, role, wait }
-import ../player { chart, click_on, counsel, guidance, open_saved, pixel, point_to, row, save_of }
+import ../player {
+  chart, click_on, counsel, guidance, has_save, open_saved, pixel, point_to, row, save_of,
+  saved_record, start_game,
+}
 import ../rules/endgames { long_game }
 
 with test_tabs
@@ -14,7 +17,7 @@ test "counsel is named and previewed, and the player can row something else" {
     expect counsel(tab) == to_h10 and tab.texts(role(:status)).has(to_h10)
     expect guidance(tab).starts_with("Row to H10:")
     wait(1s)
-    expect tab.stored(:local, "voyage") == save_of("principality", long_game(20), sea: 77)
+    expect has_save(tab, save_of("principality", long_game(20), sea: 77), "west 11")
   }
 
   row(tab, "H1", "K3")
@@ -24,6 +27,7 @@ test "counsel is named and previewed, and the player can row something else" {
   wait(3s)
   expect counsel(tab) == "" and guidance(tab) == "Your move, Republic. Pick a boat, or drag one."
   expect tab.has_text(css("#positions"), "The Republic has boats at K3, A6, H9,")
+  expect saved_record(tab) == "west 11"
 }
 
 test "a friend is counseled the last move that wins, and Enter rows it after the button" {
@@ -41,6 +45,7 @@ test "a friend is counseled the last move that wins, and Enter rows it after the
   }
 
   expect tab.texts(css(".verdict")) == ["The Kingdom of Coracle prevails, by 203 fish to 202."]
+  expect saved_record(tab) == "east 12"
 }
 
 // The three rivals all differ here, as a test of their replies shows.
@@ -75,7 +80,7 @@ test "asking in the middle of a drag doesn't row when the drag ends" {
   tab.press("h")
   tab.pointer_up()
   expect guidance(tab).starts_with("Row to H10:")
-  expect tab.stored(:local, "voyage") == save_of("principality", long_game(20), sea: 77)
+  expect has_save(tab, save_of("principality", long_game(20), sea: 77), "west 11")
 }
 
 test "after counsel, a refused click still says why, and a finger can row the counsel" {
@@ -117,4 +122,29 @@ test "counsel goes when another tab changes the game" {
   tab.press("h")
   tab.store(:local, "voyage", save_of("principality", long_game(18), sea: 77))
   expect counsel(tab) == "" and guidance(tab) == "Your move, Republic. Pick a boat, or drag one."
+}
+
+test "asking is recorded for the turn that it's in, and not while a boat is under way" {
+  set_time_limit(2m)
+  tab = open_saved("kingdom", "1E2")
+  click_on(tab, "K8")
+  click_on(tab, "I10")
+  tab.press("h")
+  expect guidance(tab) == "The Kingdom rows to I10." and saved_record(tab) == ""
+
+  // The nets of round 1 are still coming in, but it's red's turn.
+  wait(1s)
+  tab.press("h")
+  tab.reload()
+  expect has_save(tab, save_of("kingdom", "1E2 1I10"), "west 2")
+}
+
+test "launching the same sea in round 1 wipes the record, and takes the counsel with it" {
+  set_time_limit(2m)
+  tab = open_saved("principality", "", sea: 77)
+  tab.press("h")
+  expect counsel(tab) != "" and saved_record(tab) == "west 1"
+  start_game(tab, "Principality of Pedalo", "77")
+  expect counsel(tab) == "" and guidance(tab) == "Your move, Republic. Pick a boat, or drag one."
+  expect has_save(tab, save_of("principality", "", sea: 77), "")
 }

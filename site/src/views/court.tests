@@ -1,6 +1,5 @@
-import json
 import test_tabs { BrowserTab, becomes_true, css, role, wait }
-import ../player { counsel, open_saved, row, save_of }
+import ../player { counsel, has_save, open_saved, row, save_of }
 import ../rules/endgames { hopeless_game, long_game }
 
 with test_tabs
@@ -95,9 +94,8 @@ fn open_finding() -> BrowserTab {
   tab
 }
 
-fn has_saved(tab: BrowserTab, moves: Str) -> Bool {
-  json.decode<Voyage>(tab.stored(:local, "voyage") else panic("nothing is saved"))
-    == json.decode<Voyage>(save_of("principality", moves, sea: 77))
+fn has_saved(tab: BrowserTab, moves: Str, record: Str = "") -> Bool {
+  has_save(tab, save_of("principality", moves, sea: 77), record)
 }
 
 test "returning warns first, and canceling keeps the atlas and its finding" {
@@ -129,7 +127,8 @@ test "a player who returns and follows counsel wins by the score that was promis
     wait(4500ms)
   }
 
-  expect has_saved(tab, "{long_game(14)} 3H9 1I11 1I3 1H11 3I10 1G10 1J3 1D9 3I11 3F1")
+  moves = "{long_game(14)} 3H9 1I11 1I3 1H11 3I10 1G10 1J3 1D9 3I11 3F1"
+  expect has_saved(tab, moves, record: "west 8, west 9, west 10, west 11, west 12")
   expect tab.texts(css(".verdict")) == ["The Republic of Rowboat prevails, by 184 fish to 183."]
   expect not tab.is_visible(hold)
 }
