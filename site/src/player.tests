@@ -111,5 +111,10 @@ pub fn owner(color: TestColor) -> Text {
 // Who seems to own the water in the middle of the square to the southeast of a point.
 pub fn tint(tab: BrowserTab, name: Str) -> Text { owner(color_near(tab, name, 30.0, 30.0)) }
 
+// The atlas's verdict, and then its sentences about the Admiral.
+pub fn verdict_and_admissions(tab: BrowserTab) -> List<Text> {
+  tab.texts(css(".verdict, .verdict ~ .admission"))
+}
+
 // A line of both nations' cards, such as ".rope", with the west's first.
 pub fn figures(tab: BrowserTab, line: Str) -> List<Text> { tab.texts(css(".nation {line}")) }

@@ -100,6 +100,7 @@ test "the page's rules have the lookout, counsel and the inquiry, and both keys"
   tab = open_saved("kingdom", "")
   tab.click("Rules")
   expect tab.texts(css(".help ul b")) == ["The lookout", "Ask the Admiral", "Hold an inquiry"]
+  expect tab.has_text(css(".help"), "The atlas will say in which rounds you asked")
   expect ["L", "H"].all(key => tab.texts(css(".help kbd")).has(key))
 }
 

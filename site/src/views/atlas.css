@@ -6,6 +6,8 @@ h1 { outline: 0; font-size: clamp(3.2rem, 6.5vw, 5rem); line-height: 1.05; lette
 h1 small { display: block; font-size: 1.05rem; line-height: 1.6; letter-spacing: 0.2em; color: var(--ink) }
 .subtitle, .dedication { font-style: italic; line-height: 1.35; color: var(--faded); text-wrap: balance }
 .verdict { padding: 1rem 0; border-block: 3px double var(--faded); font-size: 1.5rem; font-weight: bold; line-height: 1.25; text-wrap: balance }
+.admission { font-size: 1.1rem; line-height: 1.3; text-wrap: balance }
+.admission + .admission { margin-top: -0.9rem }
 .actions { display: flex; flex-wrap: wrap; justify-content: center; gap: 0.5rem }
 
 .part { display: flex; align-items: center; gap: 1rem; margin: 2.5rem 0 1.25rem; font-size: 1.3rem; letter-spacing: 0.2em; text-align: center; text-transform: uppercase }

@@ -9,6 +9,7 @@ import ../paint/poster
 import ../rules/fleet { Side }
 import ../rules/game { Game }
 import ../session
+import ../words/admissions { admissions }
 import ../words/history { Plate }
 import ../words/nations { Opponent }
 import ./court { Court }
@@ -50,6 +51,9 @@ view TitlePage(game: Game, opponent: Opponent) {
       "{session.voyage.sea}, corrected from the best Authorities"
     </p>
     <p class="verdict">{history.verdict(game, opponent)}</p>
+    for admission in admissions(session.voyage.consulted, opponent) {
+      <p class="admission">{admission.sentence(opponent)}</p>
+    }
     <p class="dedication">{history.dedication(game, opponent)}</p>
     <Court voyage={session.voyage}/>
     <div class="actions">

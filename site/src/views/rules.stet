@@ -55,7 +55,8 @@ pub view Help(on.close) {
       <li>
         <b>"Ask the Admiral "</b>
         "as often as you like, for the move that the Empire would make in your place. It’s aimed "
-        "for you, and marked with a star. Press Enter or the star to row it, or choose another."
+        "for you, and marked with a star. Press Enter or the star to row it, or choose another. "
+        "The atlas will say in which rounds you asked, even if you take the move back."
       </li>
       <li>
         <b>"Hold an inquiry "</b>
