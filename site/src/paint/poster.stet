@@ -1,6 +1,8 @@
 // The whole atlas on one sheet, to save as a picture.
 import browser
 import ../rules/game { Game }
+import ../voyage { Consultation }
+import ../words/admissions { admissions }
 import ../words/history
 import ../words/nations { Opponent }
 import ./ink { Pen, stroke, write }
@@ -16,8 +18,12 @@ const plates_top = edge + layout.height + 40.0
 const width = 2.0 * edge + F64(plates_across) * column_width
 const height = plates_top + 3.0 * row_height + edge
 
-pub fn draw(game: Game, opponent: Opponent) -> HTMLCanvasElement? {
+pub fn draw(game: Game, opponent: Opponent, consulted: [Consultation]) -> HTMLCanvasElement? {
   claim result is none or write(text: history.verdict(game, opponent)) called
+  claim result is none or every admission in admissions(consulted, opponent) {
+    write(text: admission.sentence(opponent)) called
+  }
+
   claim result is none or plates.paint_round.calls.size == game.rounds.size
   claim before plates.paint_round(_, start, end) {
     round = plates.paint_round.calls.size
@@ -35,7 +41,7 @@ pub fn draw(game: Game, opponent: Opponent) -> HTMLCanvasElement? {
   canvas.height = height
   pen = try canvas.get_context("2d")
   paint_sheet(pen)
-  paint_title(pen, game, opponent)
+  paint_title(pen, game, opponent, consulted)
   inset(pen, Spot { x: width - edge - layout.width, y: edge }, 1.0, () => {
     plates.paint_ages(pen, game.ages(), F64(game.rounds.size))
   })
@@ -73,11 +79,15 @@ fn paint_sheet(pen: Pen) {
   }
 }
 
-fn paint_title(pen: Pen, game: Game, opponent: Opponent) {
+fn paint_title(pen: Pen, game: Game, opponent: Opponent, consulted: [Consultation]) {
   x = (width - layout.width) / 2.0
   powers = "of the {opponent.full_name(:west)} and the {opponent.full_name(:east)}"
   write(pen, "A  N E W  A N D  A C C U R A T E", Spot { x, y: 230.0 }, "bold 36px", ink.black)
   write(pen, "A T L A S", Spot { x, y: 365.0 }, "bold 170px", "#8c2a1b")
   write(pen, powers, Spot { x, y: 490.0 }, "italic 36px", ink.black)
   write(pen, history.verdict(game, opponent), Spot { x, y: 620.0 }, "bold 36px", ink.black)
+  for i, admission in admissions(consulted, opponent) {
+    line = Spot { x, y: 685.0 + 40.0 * F64(i) }
+    write(pen, admission.sentence(opponent), line, "26px", ink.black)
+  }
 }

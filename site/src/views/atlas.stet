@@ -33,7 +33,7 @@ pub view Atlas(game: Game, opponent: Opponent) {
 }
 
 fn save_poster(game: Game, opponent: Opponent) {
-  if poster.draw(game, opponent) is some(canvas)
+  if poster.draw(game, opponent, session.voyage.consulted) is some(canvas)
       and await canvas.blob("image/png") is some(picture) {
     Files.download(File([picture], "rowboat-atlas.png", type: "image/png"))
   } else {

@@ -1,7 +1,10 @@
 // The figures in these tests come from a separate model of the rules, which shares no code with
 // them.
+import json
 import test_tabs { BrowserTab, TestColor, TestFile, becomes_true, css, wait }
-import ../player { color_near, open_saved, owner, row }
+import ../player { color_near, open_saved, owner, row, saved_game, verdict_and_admissions }
+import ../rules/game { Round }
+import ../voyage { Consultation, Voyage }
 import ./png { Picture }
 
 with test_tabs
@@ -175,6 +178,65 @@ test "the picture names the nation that won" {
   against_duchy = verdict_ink("duchy", last_round)
   expect against_duchy.size > 1000
   expect (verdict_ink("empire", last_round) != against_duchy) == has_east_won
+}
+
+// The atlas of a game between friends, who asked the Admiral in these rounds.
+fn open_helped(red: [Round], blue: [Round]) -> BrowserTab {
+  tab = open_saved("kingdom", "{eleven_rounds} 3I9 3G5")
+  consulted = red.map(round => Consultation { side: :west, round })
+    + blue.map(round => Consultation { side: :east, round })
+  tab.store(:local, "voyage", json.encode(Voyage { ..saved_game(tab), consulted }))
+  tab
+}
+
+// These rounds make the longest sentence.
+const all_but_one: List<Round> = [2, 3, 4, 5, 6, 7, 8, 9, 10, 11, 12]
+
+// The width of the ink on each of the two lines under the picture's verdict, which has to keep
+// clear of the frame and the large map.
+fn admission_widths(red: [Round], blue: [Round]) -> List<Int> {
+  tab = open_helped(red, blue)
+  picture = Picture(save_picture(tab).body, 750)
+  tab.close()
+  var widths = List<Int>()
+  for top in [665, 705] {
+    var inked = List<Int>()
+    for x in 40..1210 {
+      for y in top..top + 40 {
+        if picture.color_at(x, y).r < 128 { inked.push(x) }
+      }
+    }
+
+    expect inked.all(x => 70 <= x < 1190)
+    widths.push(if inked.is_empty() { 0 } else { inked[inked.size - 1] - inked[0] })
+  }
+
+  widths
+}
+
+test "the picture has a line for each nation that consulted, red's first, and the longest fits" {
+  set_time_limit(3m)
+  expect admission_widths([], []) == [0, 0]
+  short = admission_widths([11], [])
+  expect short[0] > 400 and short[1] == 0
+  mixed = admission_widths([11], all_but_one)
+  expect mixed[0] == short[0] and mixed[1] > short[0] + 200
+  long = admission_widths(all_but_one, all_but_one)
+  expect long[0] > short[0] + 200 and long[1] == mixed[1]
+}
+
+test "the longest sentences about the Admiral fit a phone, under the verdict" {
+  set_time_limit(2m)
+  tab = open_helped(all_but_one, all_but_one)
+  tab.resize(320, 640)
+  rounds = "consulted the Admiral in rounds 2, 3, 4, 5, 6, 7, 8, 9, 10, 11 and 12."
+  expect verdict_and_admissions(tab)[1..] == ["The Republic {rounds}", "The Kingdom {rounds}"]
+  expect not tab.overflows_horizontally(css("html"))
+  boxes = tab.bounding_boxes(css(".verdict, .admission"))
+  for i in 1..3 {
+    expect boxes[i].y >= boxes[i - 1].y + boxes[i - 1].height
+    expect boxes[i].x >= 0.0 and boxes[i].x + boxes[i].width <= 320.0
+  }
 }
 
 // The number of dark pixels on the line under each plate.
