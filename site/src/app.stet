@@ -12,6 +12,7 @@ import ./views/gazette { Gazette }
 import ./views/new_game { NewGame }
 import ./views/rules
 import ./views/scoreboard { Scoreboard }
+import ./voyage { Voyage }
 import ./watch
 
 // A move is only made by a player at the helm, once the rules have allowed it, or by the rival's
@@ -33,6 +34,19 @@ claim never uses session.save except [
   session.return_to,
   session.start,
 ]
+
+// Only asking the Admiral adds to the record. Any other save keeps it, or is of a new game.
+claim before session.save(next) {
+  Voyage.with_consultation returned next
+    or Voyage.with_move returned next
+    or Voyage.taken_back returned next
+    or Voyage.back_to returned next
+    or (next.moves.is_empty() and next.consulted.is_empty())
+}
+
+claim never uses Voyage.with_consultation except [session.record_consultation]
+claim never uses session.record_consultation except [helm.ask_admiral]
+claim never uses helm.ask_admiral except [commands.run]
 
 view Page() {
   var listener = shortcuts.Listener()

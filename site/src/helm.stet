@@ -63,6 +63,7 @@ pub fn let_go() {
 pub fn ask_admiral() {
   claim never uses session.play
   claim never uses Storage.set except [session.record_consultation]
+  claim before rival.counsel(_) { session.record_consultation returned true }
 
   if not session.awaits_player or not session.record_consultation() { return }
   move = rival.counsel(session.game)

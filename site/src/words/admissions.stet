@@ -7,7 +7,29 @@ import ./nations { Opponent }
 // A nation that consulted the Admiral, and when.
 pub data Admission { key side: Side, rounds: List<Round> }
 
+// These are just the rounds in which this nation asked, in rising order.
+spec fn is_record_of(side: Side, consulted: [Consultation], rounds: [Round]) -> Bool {
+  (every round: Round {
+    rounds.has(round) == consulted.has(Consultation { side, round })
+  }) and every i in 1..rounds.size { rounds[i - 1] < rounds[i] }
+}
+
 pub fn admissions(consulted: [Consultation], opponent: Opponent) -> List<Admission> {
+  // It never names a round in which that nation didn't ask, and never names a rival.
+  claim every admission in result {
+    (admission.side == :west or opponent == :kingdom)
+      and not admission.rounds.is_empty()
+      and is_record_of(admission.side, consulted, admission.rounds)
+  }
+
+  // Every person who asked is named once, and red is first.
+  claim every asked in consulted {
+    (asked.side == :east and opponent != :kingdom) or result.any(found => found.side == asked.side)
+  }
+
+  claim result.size <= 1
+    or (result.size == 2 and result[0].side == :west and result[1].side == :east)
+
   var found = List<Admission>()
   for side in Side.all {
     // A rival can't ask, but a save may have been edited by hand.
@@ -20,6 +42,8 @@ pub fn admissions(consulted: [Consultation], opponent: Opponent) -> List<Admissi
 }
 
 fn rounds_of(consulted: [Consultation], side: Side) -> List<Round> {
+  claim is_record_of(side, consulted, result)
+
   var rounds = List<Round>()
   for round in 1..=round_count {
     if consulted.has(Consultation { side, round }) { rounds.push(round) }
