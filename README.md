@@ -64,7 +64,8 @@ These hold for every input, in calls that return.
 - **The lookout.** Its report has every ground in danger and no other, in order, with the worst wedge by all five tests and that wedge's fish. It goes by a legal move in hand or else the boats as they stand, and for blue by the next round's shoals and rope. Whatever reply the game then accepts newly disputes only grounds in the report for that move, and spoils no more fish than it gave. That the page passes it the move that's previewed, and when it shows, are only tested, as are its words and marks.
 - **Counsel.** It's the Empire's first plan for the nation that's to move, and is legal. That the page asks about the current position, and names and aims that move, is only tested.
 - **The inquiry.** There's one exactly for a finished game that red lost or tied against a rival. If red starts from the save that returning makes, and plays counsel against that rival's first plans, it wins by exactly the finding's score, and the first of those moves is the finding's. No later round wins, and it finds none only if no round does. That the inquiry comes to an end, that the page shows its finding and returns to that round, and that saving each move and replaying it gives that same game, are only tested.
-- **Help changes nothing.** Turning the lookout on or off, asking and running an inquiry never play a move or write the saved game.
+- **Help moves no boat.** Turning the lookout on or off, asking and running an inquiry never play a move. The lookout and the inquiry never write the saved game. Asking changes only its record, and the game replays just as it did before.
+- **Owning up.** Asking adds the turn that's being played to the record, and no other, and nothing else on the page adds to it. Moving, taking back and returning to a round keep it. Each person's nation that's in the record gets one sentence, red's first, made from just its own rounds in rising order, and a rival gets none. Each is written on the saved picture. That only H and the button ask, and only on a person's turn, that a launch wipes the record, that the page passes on the current game's record, and the sentences' wording, are only tested.
 - **The atlas.** A game's record is the turns and rounds that were played. There's one plate for each round, in order, and the verdict gives both scores and names the nation with more fish, or a tie. The saved picture is painted from those rounds in that order, and that verdict and each plate's title are written on it. The nations' names, the wording of the titles, where things land on the sheet and how they look are only tested.
 
 The claims about the page's moves, its saves and its picture rely on Stet's model of a page, which is experimental.
@@ -81,9 +82,11 @@ The claims about the page's moves, its saves and its picture rely on Stet's mode
 - The tags under boats, by counting the fish on every one in an atlas, and on the chart at a desktop's width and a phone's.
 - The lookout against a model that plays every reply, and the inquiry against one that plays on from the save, for each rival.
 - The triangles, the zigzag and the star, by their pixels at a desktop's width and a phone's. The Admiralty's words are in status regions, but no screen reader has been tried.
+- That a save without a record opens with its moves. `stet check` also compares the saved type with the earlier ones in saved/.
+- The record, over reloads, in two tabs, with the storage full and with a save that can't be read. That the longest sentences fit a phone, and the picture in the test machine's fonts.
 - That an inquiry stops when the game changes, and that returning warns first. Page tests have no real worker, so the longest inquiry was timed by hand in Chromium. It took 1.5 seconds, or 3 when the worker couldn't be loaded and it ran between frames, and never held up the page for more than 25 ms.
 - The rest of what the page does and shows. Tests in Chromium use the pointer, fingers and keys, hold keys down, interrupt moves, reload, and open a second tab or miss its saves. They read back each opponent's reply, the scoreboard, the gazette, the atlas and sample pixels of the maps.
-- The saved picture, which the tests decode. They find every boat on its thirteen maps, and see that its verdict changes with the opponent's name only when the opponent has won. They can't read its letters, so they see only that every plate has a title, and that the last one follows the last round.
+- The saved picture, which the tests decode. They find every boat on its thirteen maps, and see that its verdict changes with the opponent's name only when the opponent has won. They can't read its letters, so they see only that every plate has a title, that the last one follows the last round, and that each nation that consulted the Admiral has a line of about the right length.
 
 ## The code
 
@@ -92,7 +95,7 @@ It's all in site/src.
 | Where | What |
 |-|-|
 | rules/ | The game, the rivals and the lookout, with their claims. Nothing here knows about the page. convexity, border, rating and peril have only definitions and proofs |
-| words/ | The advice, the gazette's news and the atlas's captions |
+| words/ | The advice, the gazette's news and the atlas's captions and admissions |
 | paint/ | The drawing on the canvases |
 | voyage.stet, session.stet | What's saved, and whose turn it is on the screen |
 | helm.stet, commands.stet | The move that a player has in hand, the Admiral's counsel, and the keys |
