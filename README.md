@@ -51,24 +51,24 @@ The atlas never names a round in which that nation didn't ask. Owning up costs n
 
 ## What's proved
 
-These hold for every input, in calls that return.
+These hold for every input, in calls that return. Those about the page's moves, its saves and its picture rely on Stet's model of a page, which is experimental.
 
-- **Waters.** A point is outside a nation's waters exactly when a straight line parts it from all four vessels. So the waters are the convex hull, with its border.
-- **Scoring.** Each ground on the list is counted once: for one nation, as disputed, or as open. An overlap earns nothing. If the nations swapped fleets they would swap hauls, so both have the same rule for borders. A score changes only at the end of a round, by that round's haul, and the leader is the nation with more fish.
+They share one gap. Each rule is proved for whatever game it's given. That the page gives it the current game, at the right moment, and then shows or saves the answer, is only tested. So is what each key and button does.
+
+- **Waters.** A point is outside a nation's waters exactly when a straight line parts it from all four vessels. So the waters are what a tight rope encloses, with the rope itself.
+- **Scoring.** Each ground is counted once: for one nation, as disputed, or as open. An overlap earns nothing. If the nations swapped fleets they would swap hauls, so both have the same rule for borders. A score changes only at the end of a round, by that round's haul, and the leader is the nation with more fish.
 - **Shoals.** Every ground starts with one fish. It gains one, up to three, if just one nation held it, and otherwise goes back to one. That happens once a round, after the haul, and no ground moves, appears or goes during a game.
-- **Turns.** A move is accepted exactly when the game isn't over, and the point is free, in reach and within the rope. It moves that one boat and no other vessel, and passes the turn. A refused move changes nothing. There are at most 24 turns, and no two vessels ever share a point. Being on a grid point is part of a vessel's type.
-- **The rope.** It's 16 leagues long in the first round and gains one in each, and no fleet ever needs more than it has, even at the start. What a fleet needs is the length of the border around the very waters that score, with each side rounded up to a millionth of a league. Waters that are only a line have two sides, out and back. The border that's drawn, and its area, are only tested.
-- **The rivals.** A rival's plans have every legal move, and no other. Each is rated as the rules above say: in full for the grounds that it would hold alone, at 60% to 90% for those in dispute, and for no haul after the twelfth round. So if one of the grounds that it holds falls into dispute, the same border is always worth less. On the game's last move, the first plan wins if any legal move does, and loses only if they all do. No plan is rated above the first, or the same for less rope, unless it's a last move with a worse result. That the Empire alone looks a move ahead is proved too, but each rival's own share, cost of rowing and number of hauls are only tested.
-- **A rival's turn.** Each opponent has the rival of its own name. Given a rival and a position, the page chooses that rival's first plan. Only the rival's task and the player's helm can play a move, and it's either that choice or one that the rules have allowed. A reply plays exactly one move unless it's stopped first, as by a take-back, and never more. That both are given the current opponent and position, that each starts only on its own turn, and that the helm moves once, is only tested.
-- **Saved games.** A replay starts from its sea, and plays the saved moves in order until one is refused. Saving a move keeps those that were accepted, and taking back drops just the last person's move and any rival's reply. Returning to a round keeps just the moves before it. Every save of the game goes through one function, and the only other write is the lookout's, to its own key. That a save keeps another tab's newer game is only tested, as is reading the browser's storage.
-- **The lookout.** Its report has every ground in danger and no other, in order, with the worst wedge by all five tests and that wedge's fish. It goes by a legal move in hand or else the boats as they stand, and for blue by the next round's shoals and rope. Whatever reply the game then accepts newly disputes only grounds in the report for that move, and spoils no more fish than it gave. That the page passes it the move that's previewed, and when it shows, are only tested, as are its words and marks.
-- **Counsel.** It's the Empire's first plan for the nation that's to move, and is legal. That the page asks about the current position, and names and aims that move, is only tested.
-- **The inquiry.** There's one exactly for a finished game that red lost or tied against a rival. If red starts from the save that returning makes, and plays counsel against that rival's first plans, it wins by exactly the finding's score, and the first of those moves is the finding's. No later round wins, and it finds none only if no round does. That the inquiry comes to an end, that the page shows its finding and returns to that round, and that saving each move and replaying it gives that same game, are only tested.
-- **Help moves no boat.** Turning the lookout on or off, asking and running an inquiry never play a move. The lookout and the inquiry never write the saved game. Asking changes only its record, and the game replays just as it did before.
-- **Owning up.** Asking adds the turn that's being played to the record, and no other, and nothing else on the page adds to it. Moving, taking back and returning to a round keep it. Each person's nation that's in the record gets one sentence, red's first, made from just its own rounds in rising order, and a rival gets none. Each is written on the saved picture. That only H and the button ask, and only on a person's turn, that a launch wipes the record, that the page passes on the current game's record, and the sentences' wording, are only tested.
-- **The atlas.** A game's record is the turns and rounds that were played. There's one plate for each round, in order, and the verdict gives both scores and names the nation with more fish, or a tie. The saved picture is painted from those rounds in that order, and that verdict and each plate's title are written on it. The nations' names, the wording of the titles, where things land on the sheet and how they look are only tested.
-
-The claims about the page's moves, its saves and its picture rely on Stet's model of a page, which is experimental.
+- **Turns.** A move is accepted exactly when the game isn't over, and the point is free, in reach and within the rope. It moves that one boat and no other vessel, and passes the turn. A refused move changes nothing. There are at most 24 turns, every vessel is on a grid point, and no two ever share one.
+- **The rope.** It's 16 leagues long in the first round and gains one in each, and no fleet ever needs more than it has. A fleet needs the length of its border, with each side rounded up to a millionth of a league. Waters that are only a line have two sides, out and back. The border that's drawn, and its area, are only tested.
+- **The rivals.** A rival weighs every legal move, and no other. It counts the grounds that it would hold alone in full, those in dispute at 60% to 90%, and no haul after the twelfth round. Only the Empire looks a move ahead. A rival chooses the move that it rates highest and, of equals, the one that needs the least rope. But on the game's last move it wins if it can, and otherwise ties if it can. Each rival's own percentage, cost of rowing and number of hauls are only tested.
+- **Who moves.** Each opponent plays as the rival of its own name. A move is either that rival's choice, or a player's move that the rules have allowed. A rival's reply is exactly one move, unless it's stopped first, as by a take-back. That each moves only on its own turn, and a player only once, is only tested.
+- **Saved games.** A saved game is replayed from its sea, move by move, until one is refused. A new move keeps the accepted ones before it. Taking back drops just the last person's move and any rival's reply, and returning to a round keeps just the moves before it. Only a move, a take-back, asking, returning and a launch can save the game. Reading the save, and keeping another tab's newer game, are only tested.
+- **The lookout.** It lists every ground in danger and no other, in order, and finds the worst wedge and its fish as the rules above say. Once the move is rowed, no reply can dispute a ground that the lookout left out for that move, or spoil more fish than it said. Its words and marks are only tested.
+- **Counsel.** It's the move that the Empire would choose in the mover's place, and is legal.
+- **The inquiry.** There's one exactly for a finished game that red lost or tied against a rival. If red follows counsel from the round that it finds, the first move is the one that it names, and red wins by exactly the score that it gives. No later round wins, and it finds none only if no round does. That it comes to an end, and that saving and replaying each move on the way gives that same game, are only tested.
+- **Help moves no boat.** The lookout, asking and an inquiry never play a move themselves. The lookout and the inquiry never save the game, and adding a round to the record of asking changes no move or score. The keys aren't covered, and holding Enter on **Ask the Admiral** does row the move (see REVIEWS.md).
+- **Owning up.** Recording a request for counsel adds just the turn that's being played. The rules for moving, taking back and returning to a round keep the record. Each person's nation that's in the record gets one sentence, red's first, made from just its own rounds in rising order, and a rival gets none. Each sentence is written on the saved picture. That the atlas never names a round in which a nation didn't ask is only partly proved. It's only tested that the page saves every request, that it adds or loses no round in any other way, that a launch wipes the record, and that a sentence prints the right numbers.
+- **The atlas.** It's made from the turns that were played, with one plate for each round, in order. The verdict gives both scores, and names the nation with more fish, or a tie. The saved picture has those rounds in that order, that verdict and each plate's title. The nations' names, the titles' wording and the picture's layout and look are only tested.
 
 ## What's only tested
 
