@@ -37,3 +37,39 @@ I drove the built page in Chromium, with keys, mouse and touch.
 - **So can help when the storage is full.** The counsel is given, the page says that it couldn't save, and a reload forgets the asking.
 - **Pressing Enter twice on "New game" abandons the game.** The second press launches a random sea, however soon it comes, and the old game can't be got back. The warning shows only between the two presses. A double tap that lands on **Launch** is ignored.
 - **A save with a refused move is cut short with no notice.** With the long game's fifth move changed to 1M11, the page opens in round 3 and says nothing. It takes a damaged or edited save, and README.md's notice is only for one that can't be read at all.
+
+## 2027-01-09, at 73efbfe
+
+Two more bugs, both in which point a tap picks. Each rows a move that the player didn't choose, and **Take back** undoes it. The code hasn't changed since the review above, so its two bugs are still open.
+
+### What I tried
+
+I drove the built page in Chromium, and looked where that review didn't.
+
+- Whether a tap rows the move that's drawn and previewed under it, on screens from 280 to 412 px wide, in two fonts. That found both bugs.
+- Sixty random games between friends, many with waters that are only a line, against a model of my own. The gazette, the plates' captions and hauls, the rope's figures and the screen reader's description of the chart all matched.
+- About 1,900 random keys, clicks, two-finger touches and pauses in two windows, without waiting for boats to arrive. Both windows and a reload always agreed afterward, and the game could go on.
+- A whole game with the browser's storage blocked. Unsaved moves in full storage, while another window reloads, asks and turns the lookout on and off.
+- Seventeen odd sea numbers, sorting the table by each column, the atlas's slider, taking back while the picture saves, and double clicks on both **Return** buttons at six sizes.
+- Dark mode, a phone on its side, and a processor six times slower, on which asking and the Empire's reply held up the page for under 0.2 seconds at a time.
+
+### Bugs
+
+**1. On a narrow screen, the chart jumps under a finger, and a tap rows to the point north of it.**
+
+- Input: open the long game's first 20 moves on a touch screen 288 px wide, which is a 360 px phone zoomed to 125%. Tap boat 3 at H9, and then tap the very center of G7, without moving the finger.
+- Right answer: it rows 3G7, as it does at 320 px. README.md says to "click the boat and then the mark", and that the page shows what a move would do before it's made.
+- What it did: while the finger was down, the page said "Row to G7", and the chart dropped by 23 px. On lifting, it rowed and saved 3G6. At 288 px, 66 of that position's moves made the chart jump.
+- Another input: from the first 14 moves, tap F1 and then D2. It rowed 1D1, at 280, 288 and 300 px.
+- The width depends on the device's fonts. Those figures are for Liberation Serif, in which I saw no jump at 312 px or more. With just the wider DejaVu fonts installed, the first input also failed at 320 px, and the second at 320, 360 and 375 px. I had no real phone to try.
+
+**2. Pressing an arm of the Admiral's star rows a different move.**
+
+- Input: launch sea 77 on a 390 px phone, and tap **Ask the Admiral**, who counsels 1E2. Tap inside the star's right arm, 17 px right of its center and 5 px up.
+- Right answer: it rows 1E2. The page's rules say "Press Enter or the star to row it".
+- What it did: it rowed 1F2, for a haul of 2 in place of 4. The left arm rowed 1D2, both lower arms rowed 1E3, and the top arm rowed nothing. The star's middle works, but about a third of its area, and nine tenths of its green outline, pick another point.
+- A mouse does the same, though it previews the other move first.
+
+### For the owner to decide
+
+- **After a refused click, leaving the chart doesn't aim at the star again.** From the long game's first 20 moves, press H, click A1, point at G8 and move the mouse off the chart. The page goes back to saying "A1 is too far", and Enter does nothing until the boat is aimed again. A comment in the code shows that this is meant, but README.md's rule for counsel has no such exception.
