@@ -1,6 +1,6 @@
 import test_tabs { BrowserTab, css, wait }
-import ../player { click_on, figures, open_first_visit, open_saved, save_of }
-import ../rules/endgames
+import ../player { click_on, figures, has_save, open_first_visit, open_saved, save_of, saved_game }
+import ../rules/endgames { long_game }
 
 with test_tabs
 
@@ -65,4 +65,29 @@ test "the dialog opens with the focus on the chosen opponent, by its button or i
   expect tab.is_focused(radio)
   tab.press("space")
   expect tab.is_checked(radio)
+}
+
+test "Enter again on New game keeps the game or its atlas, and the warning stays up" {
+  set_time_limit(2m)
+  (count, warning) = each((20, abandons), (24, replaces))
+  tab = open_saved("principality", long_game(count), sea: 77)
+  if each(true, false) { tab.press_in("New game", "enter") } else { tab.press("n") }
+  for _ in 0..2 {
+    tab.press("enter")
+    expect warnings(tab) == [warning]
+    expect has_save(tab, save_of("principality", long_game(count), sea: 77), "")
+  }
+}
+
+test "under a warning Enter launches from the sea's number or Launch, and with none from anywhere" {
+  set_time_limit(2m)
+  tab = open_saved("principality", long_game(20), sea: 77)
+  tab.press("n")
+  tab.type(css("#sea"), "65")
+  if each(true, false) { tab.press("enter") } else { tab.press_in("Launch", "enter") }
+  expect has_save(tab, save_of("principality", "", sea: 65), "")
+  tab.press("n")
+  sea = tab.value(css("#sea"))
+  tab.press("enter")
+  expect tab.count(css("dialog")) == 0 and sea != "65" and "{saved_game(tab).sea}" == sea
 }
