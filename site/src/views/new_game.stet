@@ -15,10 +15,15 @@ pub view NewGame(on.close) {
     if session.start(@sea else return, @opponent) { on.close() }
   }
 
+  // The focus opens on an opponent, where a second Enter would launch before a warning was read.
+  fn guard_launch(event: KeyEvent) {
+    if event.key == "Enter" and not @replaced.turns.is_empty() { event.prevent_default() }
+  }
+
   <dialog.Dialog aria-label="New game" on.close={on.close()}>
     <form on.submit={start()}>
       <h2>"Declare independence"</h2>
-      <fieldset class="opponents">
+      <fieldset class="opponents" on.keydown={guard_launch(event)}>
         <legend>"From whom?"</legend>
         for choice in Opponent.all {
           <label>
