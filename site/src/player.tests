@@ -44,8 +44,25 @@ pub fn open_saved(opponent: Str, moves: Str, sea: Int = 1) -> BrowserTab {
   tab
 }
 
+// A saved game on a touch screen.
+pub fn open_on_phone(opponent: Str, moves: Str, sea: Int, width: Int) -> BrowserTab {
+  tab = open_blank_tab()
+  tab.add_touch_screen()
+  tab.resize(width, 800, pixel_ratio: 3.0)
+  tab.set_frame_rate(4)
+  tab.store(:local, "voyage", save_of(opponent, moves, sea: sea))
+  tab.visit("/")
+  tab
+}
+
 pub fn saved_game(tab: BrowserTab) -> Voyage {
   json.decode<Voyage>(tab.stored(:local, "voyage") else panic("nothing is saved"))
+}
+
+// The last move that's saved, as in "1E2".
+pub fn last_move(tab: BrowserTab) -> Text {
+  move = saved_game(tab).moves.last() else return ""
+  "{move.boat + 1}{move.to.name()}"
 }
 
 // The saved record of asking the Admiral, as in "west 11, east 11".
@@ -75,6 +92,17 @@ pub fn click_on(tab: BrowserTab, name: Str) {
   point_to(tab, name)
   tab.pointer_down()
   tab.pointer_up()
+}
+
+// Puts a finger on a point, and leaves it there.
+pub fn touch(tab: BrowserTab, name: Str) {
+  (x, y) = pixel(tab, chart(), name)
+  tab.finger_down(chart(), x, y)
+}
+
+pub fn tap_on(tab: BrowserTab, name: Str) {
+  touch(tab, name)
+  tab.finger_up()
 }
 
 // Drags a boat, and waits for it to arrive.
