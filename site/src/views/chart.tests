@@ -1,5 +1,5 @@
-import test_tabs { css }
-import ../player { chart, figures, last_move, open_on_phone, tap_on, touch }
+import test_tabs { css, wait }
+import ../player { chart, figures, last_move, open_on_phone, open_saved, tap_on, touch }
 import ../rules/endgames { long_game }
 
 with test_tabs
@@ -20,4 +20,27 @@ test "on a narrow phone the chart stays under a finger, and a tap rows where it 
   expect not tab.overflows_horizontally(css(".nation"))
   tab.finger_up()
   expect last_move(tab) == move
+}
+
+// A test can't choose the fonts, so the windows below 280 px stand in for wider ones. A page that's
+// scrolled to its foot would also move the chart by getting shorter.
+test "no aim moves the chart or cuts off a figure, in any window and however it's scrolled" {
+  set_time_limit(3m)
+  (width, height) =
+    each((220, 900), (250, 900), (280, 900), (320, 900), (390, 900), (660, 360), (844, 390))
+  tab = open_saved("principality", long_game(14), sea: 77)
+  tab.resize(width, height)
+  tab.press("l")
+  tab.press("1")
+  if each(false, true) { tab.scroll_by(chart(), 0.0, 2000.0) }
+
+  // From F1, that passes gains, losses, refusals and the lookout's longest and shortest reports.
+  route = "left left down down right down right right up right right right down down down"
+  wait(300ms)
+  before = tab.bounding_box(chart())
+  for key in route.words().list() + ["escape"] {
+    tab.press(key)
+    expect tab.bounding_box(chart()) == before
+    expect not tab.overflows_horizontally(css(".nation"))
+  }
 }
