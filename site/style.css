@@ -15,6 +15,10 @@
   --gold: #e9c46a;
 }
 
+/* The words that follow the aim mustn't move the chart by bringing a scrollbar, or by anchoring the scroll. */
+html { overflow-y: scroll }
+.game { overflow-anchor: none }
+
 html, body { background: var(--night) }
 .page { --border: var(--rule); --secondary: #e8dab5; min-height: 100dvh; background: radial-gradient(circle at 35% 25rem, #1d4650, var(--night) 55rem) }
 h1, h2, h3, p { margin: 0 }
@@ -24,7 +28,7 @@ canvas { display: block; width: 100%; aspect-ratio: 860 / 740 }
 .east { --nation: #263e96 }
 
 .lost-game { padding: 0.4rem 1rem; font-weight: bold; line-height: 1.25; text-align: center; background: var(--gold); color: var(--ink) }
-.lost-game + .game { --notice-height: 2.05rem }
+.lost-game + * { --notice-height: 2.05rem }
 
 /* The chart is as large as the window's height allows, and the rest stands beside it. */
 .game {
@@ -83,6 +87,14 @@ canvas { display: block; width: 100%; aspect-ratio: 860 / 740 }
 .change.loss { background: var(--ink) }
 .gauge { margin: 0.2rem 0.65rem 0; padding: 0; border-radius: 3px; background: #dccda6 }
 .gauge div { height: 6px; border-radius: 3px; background: repeating-linear-gradient(115deg, var(--nation) 0 5px, #fff8 5px 7px); transition: width 0.15s }
+
+/* These lines follow the aim, and a phone has them above the chart. So each gets its height from an unseen
+   sample that's as long as it can be, and never from its own words. Two zeros allow for the change's badge. */
+.haul, .rope { display: grid }
+.haul::before { content: "Next haul 00 −0000" }
+.rope::before { content: "Rope 00.0 of 00" }
+:is(.haul, .rope)::before { grid-area: 1 / 1; visibility: hidden }
+:is(.haul, .rope) > span { grid-area: 1 / 1; contain: size }
 
 /* Its size is contained, so that a long gazette scrolls and doesn't stretch the page. */
 .gazette { grid-area: gazette; contain: size; min-height: 7rem; overflow-y: auto; padding: 0.75rem 1rem; border-radius: 6px; background: var(--paper); color: var(--ink) }

@@ -12,6 +12,7 @@ import ./views/gazette { Gazette }
 import ./views/new_game { NewGame }
 import ./views/rules
 import ./views/scoreboard { Scoreboard }
+import ./views/unshrinking { Unshrinking }
 import ./voyage { Voyage }
 import ./watch
 
@@ -69,7 +70,7 @@ view Page() {
         <Atlas key={json.encode(session.voyage)} game={session.game} opponent={session.opponent}/>
       </div>
     } else {
-      <Playing/>
+      <Unshrinking><Playing/></Unshrinking>
     }
     if commands.open_dialog == :new_game { <NewGame on.close={commands.close_dialog()}/> }
     if commands.open_dialog == :help { <rules.Help on.close={commands.close_dialog()}/> }

@@ -36,11 +36,13 @@ view Nation(side: Side) {
       <Icon name={icons.fish}/>{session.game.score(side)}<span class="sr-only">" fish landed"</span>
     </p>
     <p class="haul">
-      "Next haul " <b>{@haul}</b>
-      if @change > 0 { " " <span class="change">"+{@change}"</span> }
-      if @change < 0 { " " <span class="change loss">"−{-@change}"</span> }
+      <span>
+        "Next haul " <b>{@haul}</b>
+        if @change > 0 { " " <span class="change">"+{@change}"</span> }
+        if @change < 0 { " " <span class="change loss">"−{-@change}"</span> }
+      </span>
     </p>
-    <p class="rope">"Rope {advice.leagues(@rope_used)} of {session.game.rope()}"</p>
+    <p class="rope"><span>"Rope {advice.leagues(@rope_used)} of {session.game.rope()}"</span></p>
     <div class="gauge" aria-hidden="true">
       <div style.width="{100 * @rope_used / (session.game.rope() * rope.league)}%"></div>
     </div>
