@@ -1,5 +1,5 @@
 import test_tabs { css, wait }
-import ../player { chart, figures, last_move, open_on_phone, open_saved, tap_on, touch }
+import ../player { chart, figures, last_move, open_on_phone, open_saved, pixel, tap_on, touch }
 import ../rules/endgames { long_game }
 
 with test_tabs
@@ -43,4 +43,14 @@ test "no aim moves the chart or cuts off a figure, in any window and however it'
     expect tab.bounding_box(chart()) == before
     expect not tab.overflows_horizontally(css(".nation"))
   }
+}
+
+test "a tap near the edge of G7 rows there, though the finger rolls over the edge as it lifts" {
+  tab = open_on_phone("principality", long_game(20), 77, 288)
+  tap_on(tab, "H9")
+  (x, y) = pixel(tab, chart(), "G7")
+  tab.finger_down(chart(), x, y - 8.0)
+  tab.finger_move(chart(), x, y - 11.0)
+  tab.finger_up()
+  expect last_move(tab) == "3G7"
 }
