@@ -1,5 +1,7 @@
-import test_tabs { css, wait }
-import ../player { chart, figures, last_move, open_on_phone, open_saved, pixel, tap_on, touch }
+import test_tabs { BrowserTab, css, wait }
+import ../player {
+  chart, figures, last_move, open_on_phone, open_saved, pixel, saved_game, tap_on, touch,
+}
 import ../rules/endgames { long_game }
 
 with test_tabs
@@ -53,4 +55,37 @@ test "a tap near the edge of G7 rows there, though the finger rolls over the edg
   tab.finger_move(chart(), x, y - 11.0)
   tab.finger_up()
   expect last_move(tab) == "3G7"
+}
+
+// Presses 8 px to one side of a point, and lifts so many pixels further that way. On a phone 288 px
+// wide, the next point begins 9.6 px from this one.
+fn slide(tab: BrowserTab, name: Str, way: (F64, F64), length: F64, is_finger: Bool) {
+  (x, y) = pixel(tab, chart(), name)
+  (from_x, from_y) = (x + 8.0 * way.0, y + 8.0 * way.1)
+  (to_x, to_y) = (from_x + length * way.0, from_y + length * way.1)
+  if is_finger {
+    tab.finger_down(chart(), from_x, from_y)
+    tab.finger_move(chart(), to_x, to_y)
+    tab.finger_up()
+  } else {
+    tab.point_at(chart(), from_x, from_y)
+    tab.pointer_down()
+    tab.point_at(chart(), to_x, to_y)
+    tab.pointer_up()
+  }
+}
+
+test "an unsteady tap or click picks the boat or point that it pressed, and a slide its end" {
+  set_time_limit(3m)
+  is_finger = each(true, false)
+  tab = open_on_phone("kingdom", long_game(20), 77, 288)
+  for (way, beyond) in [((0.0, -1.0), "3G6"), ((1.0, 0.0), "3H7"), ((-1.0, 1.0), "3F8")] {
+    for (length, move) in [(5.0, "3G7"), (12.0, beyond)] {
+      slide(tab, "H9", way, 5.0, is_finger)
+      expect saved_game(tab).moves.size == 20
+      slide(tab, "G7", way, length, is_finger)
+      expect last_move(tab) == move
+      tab.press("u")
+    }
+  }
 }
