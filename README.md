@@ -27,6 +27,7 @@ It's written in Stet, whose pages are experimental. It has been tried only in Ch
 - If the save can't be read, the page shows a fresh game and says so. The notice stays, and the save is left as it is, until the player moves or launches a game.
 - **New game** opens with the focus on the chosen opponent. It warns that it will abandon an unfinished game, or replace a finished game's atlas. While it shows either warning, Enter on an opponent launches nothing. **Launch**, and Enter in the sea's number, still do.
 - A tab only saves over the game that it shows. If another tab has changed the game first, this one shows that game, and drops its own move, take-back or request for counsel. **Launch** then has to be pressed again.
+- A tap or click never rows anywhere but to the point, or the star, that it pressed. A press that moves more than 8 px is a drag, and rows to where it ends.
 - Aiming never moves the chart, at any width from 280 px and in any font. Both hauls and their changes can be read meanwhile.
 - A shortcut acts once, however long its key is held. The arrows repeat.
 
@@ -80,6 +81,7 @@ They share one gap. Each rule is proved for whatever game it's given. That the p
 - That rivals find wedges and prefer open water in set positions, and that each beats the one below it over three seas. Three whole games between them match those that a separate model played, move for move.
 - The notice of a save that can't be read, and that only a move or a launch replaces that save. The notice is an alert, but no screen reader has been tried.
 - The New game dialog's warning after each move of a game, and its focus for each opponent. That Enter in a dialog replaces a game only from **Launch**, the sea's number or **Return**.
+- That a tap or click that slips a little picks the boat or point that it pressed.
 - That aiming doesn't move the chart, in windows from 220 to 844 px wide, scrolled to the top or the foot. Tests have one font and no scrollbars, so four more fonts and a desktop's scrollbar were tried by hand.
 - The tags under boats, by counting the fish on every one in an atlas, and on the chart at a desktop's width and a phone's.
 - The lookout against a model that plays every reply, and the inquiry against one that plays on from the save, for each rival.

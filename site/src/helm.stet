@@ -5,11 +5,17 @@ import ./rules/rival
 import ./session
 import ./words/advice
 
+// A mouse or a finger, with its place in the window and the point of the chart that's under it.
+pub data Pointer { id: Int, x: F64, y: F64, point: Point? }
+
+// A press that stays within this many pixels is a tap or a click, and not a drag.
+const tap_radius = 8.0
+
 pub var boat: Boat? = none
 var aim: Point? = none
 
-// The pointer that's down on the chart. Any other is ignored until it's lifted.
-var pressed: Int? = none
+// The pointer that's down on the chart, as it landed. Any other is ignored until it's lifted.
+var pressed: Pointer? = none
 
 // Why the last press did nothing.
 var complaint: Text? = none
@@ -110,9 +116,9 @@ pub fn nudge(east: Int, south: Int) {
   (@aim, @complaint) = (point_at(from.x + east, from.y + south) else from, none)
 }
 
-pub fn press(pointer: Int, point: Point?) {
+pub fn press(pointer: Pointer) {
   if not session.awaits_player or @pressed is not none { return }
-  at = point else return let_go()
+  at = pointer.point else return let_go()
   if @fleet.boats.find(at) is some(index) {
     select(index)
   } else if @boat is none {
@@ -132,24 +138,33 @@ fn why_not_a_boat(point: Point) -> Text {
   "First pick one of your three {color} boats."
 }
 
-pub fn hover(pointer: Int, point: Point?) {
+// A finger may roll onto the next point as it taps, and still means the one that it pressed.
+fn point_meant(pointer: Pointer) -> Point? {
+  down = @pressed else return pointer.point
+  is_tap = (pointer.x - down.x).hypot(pointer.y - down.y) <= tap_radius
+  if is_tap { down.point } else { pointer.point }
+}
+
+fn is_ignored(id: Int) -> Bool { @pressed is some(down) and down.id != id }
+
+pub fn hover(pointer: Pointer) {
   // A hand that rests on the mouse mustn't knock the aim off the counsel.
-  if @counsel is not none and point == @pointed { return }
-  @pointed = point
-  if @boat is not none and (@pressed is none or @pressed == pointer) { @aim = point }
+  if @counsel is not none and pointer.point == @pointed { return }
+  @pointed = pointer.point
+  if @boat is not none and not is_ignored(pointer.id) { @aim = point_meant(pointer) }
 }
 
 // A drag ends here, and so does a click on a destination.
-pub fn release(pointer: Int, point: Point?) {
-  if @pressed != pointer { return }
-  (@pressed, @aim) = (none, point)
+pub fn release(pointer: Pointer) {
+  if @pressed?.id != pointer.id { return }
+  (@pressed, @aim) = (none, point_meant(pointer))
   confirm()
 }
 
 // The pointer has left, or the browser has taken it over. The boat stays chosen, and if it's the
 // counseled one it's aimed there again, unless that would hide why a move was refused.
-pub fn abandon(pointer: Int) {
-  if @pressed is not none and @pressed != pointer { return }
+pub fn abandon(id: Int) {
+  if is_ignored(id) { return }
   (@pressed, @aim, @pointed) = (none, none, none)
   if @counsel is some(move) and @boat == move.boat and @complaint is none { @aim = move.to }
 }

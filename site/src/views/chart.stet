@@ -1,6 +1,6 @@
 // The canvas that the game is played on.
 import browser
-import ../helm
+import ../helm { Pointer }
 import ../paint/ink
 import ../paint/layout { Spot }
 import ../paint/motion
@@ -35,6 +35,10 @@ fn point_under(event: PointerEvent) -> Point? {
   }.point()
 }
 
+fn pointer_of(event: PointerEvent) -> Pointer {
+  Pointer { id: event.id, x: event.client_x, y: event.client_y, point: point_under(event) }
+}
+
 fn steer(event: KeyEvent) {
   if event.alt or event.ctrl or event.meta { return }
   match event.key {
@@ -59,9 +63,9 @@ pub view Chart() {
     aria-describedby="positions"
     on.keydown={steer(event)}
     on.mount={await animate(element)}
-    on.pointerdown={if event.button == 0 { helm.press(event.id, point_under(event)) }}
-    on.pointermove={helm.hover(event.id, point_under(event))}
-    on.pointerup={helm.release(event.id, point_under(event))}
+    on.pointerdown={if event.button == 0 { helm.press(pointer_of(event)) }}
+    on.pointermove={helm.hover(pointer_of(event))}
+    on.pointerup={helm.release(pointer_of(event))}
     on.pointercancel={helm.abandon(event.id)}
     on.pointerleave={helm.abandon(event.id)}
   ></canvas>
