@@ -1,5 +1,6 @@
+import math { tau }
 import test_tabs { BrowserTab, TestColor, wait }
-import ../player { chart, click_on, open_saved, pixel, point_to }
+import ../player { chart, click_on, last_move, open_on_phone, open_saved, pixel, point_to }
 import ../rules/endgames { long_game }
 import ../rules/survey
 
@@ -7,6 +8,10 @@ with test_tabs
 
 fn is_violet(found: TestColor) -> Bool {
   (found.r - 90).abs() + (found.g - 16).abs() + (found.b - 120).abs() < 40
+}
+
+fn is_green(found: TestColor) -> Bool {
+  (found.r - 11).abs() + (found.g - 82).abs() + (found.b - 38).abs() < 40
 }
 
 // The colors at these offsets from a point, in the chart's own pixels.
@@ -70,9 +75,7 @@ test "a friend's dangers are marked, with the wedge on red's fleet" {
 // covers.
 fn has_star(tab: BrowserTab, name: Str) -> Bool {
   wait(300ms)
-  colors_by(tab, name, [(31.7, 43.7), (35.1, -21.3)]).all(found => {
-    (found.r - 11).abs() + (found.g - 82).abs() + (found.b - 38).abs() < 40
-  })
+  colors_by(tab, name, [(31.7, 43.7), (35.1, -21.3)]).all(is_green)
 }
 
 test "the counseled point has a star until the position changes, wherever the pointer goes" {
@@ -95,4 +98,53 @@ test "the counseled point has a star until the position changes, wherever the po
   expect not has_star(tab, "H10")
   tab.press("u")
   expect not has_star(tab, "H10")
+}
+
+// Offsets from a point, from just beyond its neighbors inward, at this part of a turn from north.
+fn ray(turn: F64) -> List<(F64, F64)> {
+  List.filled_by(24, i => {
+    distance = 62.0 - 2.0 * F64(i)
+    (distance * (tau * turn).sin(), -distance * (tau * turn).cos())
+  })
+}
+
+// The move that's rowed by a press at this offset from a point. It's then taken back.
+fn rowed_by(tab: BrowserTab, name: Str, offset: (F64, F64), is_finger: Bool) -> Text {
+  (x, y) = pixel(tab, chart(), name)
+  scale = tab.bounding_box(chart()).width / 860.0
+  if is_finger {
+    tab.finger_down(chart(), x + offset.0 * scale, y + offset.1 * scale)
+    tab.finger_up()
+  } else {
+    tab.point_at(chart(), x + offset.0 * scale, y + offset.1 * scale)
+    tab.pointer_down()
+    tab.pointer_up()
+  }
+
+  move = last_move(tab)
+  tab.press("u")
+  move
+}
+
+test "the tip of each of the star's arms rows the counsel, and its neighbors row to themselves" {
+  set_time_limit(3m)
+  is_finger = each(true, false)
+  tab = if is_finger {
+    open_on_phone("principality", "", 77, 390)
+  } else {
+    open_saved("principality", "", sea: 77)
+  }
+
+  for arm in 0..5 {
+    if is_finger { tab.tap("Ask the Admiral") } else { tab.click("Ask the Admiral") }
+    wait(300ms)
+    offsets = ray(F64(arm) / 5.0)
+    tip = colors_by(tab, "E2", offsets).find_where(is_green) else panic("no arm is drawn")
+    expect rowed_by(tab, "E2", offsets[tip], is_finger) == "1E2"
+  }
+
+  for name in ["F2", "D2", "E3"] {
+    tab.press("h")
+    expect rowed_by(tab, name, (0.0, 0.0), is_finger) == "1{name}"
+  }
 }
