@@ -1,6 +1,8 @@
 import math { tau }
 import test_tabs { BrowserTab, TestColor, wait }
-import ../player { chart, click_on, last_move, open_on_phone, open_saved, pixel, point_to }
+import ../player {
+  chart, click_on, guidance, last_move, open_on_phone, open_saved, pixel, point_to, tap_on,
+}
 import ../rules/endgames { long_game }
 import ../rules/survey
 
@@ -102,7 +104,7 @@ test "the counseled point has a star until the position changes, wherever the po
 
 // Offsets from a point, from just beyond its neighbors inward, at this part of a turn from north.
 fn ray(turn: F64) -> List<(F64, F64)> {
-  List.filled_by(24, i => {
+  List.filled_by(26, i => {
     distance = 62.0 - 2.0 * F64(i)
     (distance * (tau * turn).sin(), -distance * (tau * turn).cos())
   })
@@ -147,4 +149,31 @@ test "the tip of each of the star's arms rows the counsel, and its neighbors row
     tab.press("h")
     expect rowed_by(tab, name, (0.0, 0.0), is_finger) == "1{name}"
   }
+}
+
+// This takes the star to be whatever asking adds to the picture, so it holds for any shape.
+test "the outermost pixel that counsel draws in any direction picks the counseled point" {
+  set_time_limit(5m)
+  tab = open_on_phone("kingdom", long_game(20), 77, each(280, 1280))
+  tab.set_reduced_motion(true)
+  rays = List.filled_by(20, i => ray(F64(i) / 20.0))
+  tab.press("3")
+  tab.press("down")
+  wait(300ms)
+  plain = rays.map(offsets => colors_by(tab, "H10", offsets))
+  tab.press("h")
+  wait(300ms)
+  starred = rays.map(offsets => colors_by(tab, "H10", offsets))
+
+  for i, offsets in rays {
+    is_drawn = List.filled_by(offsets.size, at => plain[i][at] != starred[i][at])
+    edge = is_drawn.find(true) else panic("no star is drawn")
+    tab.press("h")
+    expect rowed_by(tab, "H10", offsets[edge], true) == "3H10"
+  }
+
+  // The boat that's next to the star can still be picked.
+  tab.press("h")
+  tap_on(tab, "H9")
+  expect guidance(tab) == "Row boat 3 to any gold mark."
 }
