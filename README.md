@@ -38,7 +38,7 @@ Looking out, asking and holding an inquiry never move a boat. Only asking change
 - **The lookout** is turned on and off by its button or L. It starts off, and the browser remembers the choice apart from the game. It shows on a person's turn, and at no other time. It goes by the move that's previewed or, with no legal move in hand, by the boats as they stand.
 - A ground is in danger if the mover holds it alone, and the other nation could dispute it by one legal move on its next turn. A haul follows blue's move, so blue's dangers go by the next round's shoals and rope, and in round 12 it has none. They're listed by column and then by row, and each has a warning triangle on the chart.
 - The worst wedge, outlined with a zigzag, is the move that would spoil the most of those fish. Ties go to the least rope, then the lowest boat, the northmost point and the westmost. Rope is measured as it is for a move, with each side rounded up to a millionth of a league.
-- **Counsel,** from **Ask the Admiral** or H, is the move that the Empire would choose in the mover's place. It's named, picked and aimed, and Enter rows it. Its words and its star stay until the position changes or a game is launched. The pointer takes over the aim once it moves to another point, and when it leaves the chart that boat is aimed at the star again. Asking does nothing unless it's a person's turn.
+- **Counsel,** from **Ask the Admiral** or H, is the move that the Empire would choose in the mover's place. It's named, picked and aimed, and Enter rows it. Its words and its star stay until the position changes or a game is launched. Every part of the star picks the counseled point, and it covers no other point's square. It's solid, with the boat's number, while that boat is aimed at it, and otherwise hollow. The pointer takes over the aim once it moves to another point, and when it leaves the chart that boat is aimed at the star again. Asking does nothing unless it's a person's turn.
 - **The inquiry** is offered by the atlas of a game that was lost or tied against a rival. It finds the latest round from which red would have won by following counsel to the end, against the rival's real replies. A tie isn't a win. It stops if the game changes, and its finding isn't saved.
 - Returning to that round first warns that it replaces the atlas. It drops every move from red's in that round onward, and saves as a take-back does.
 
@@ -85,7 +85,7 @@ They share one gap. Each rule is proved for whatever game it's given. That the p
 - That aiming doesn't move the chart, in windows from 220 to 844 px wide, scrolled to the top or the foot. Tests have one font and no scrollbars, so four more fonts and a desktop's scrollbar were tried by hand.
 - The tags under boats, by counting the fish on every one in an atlas, and on the chart at a desktop's width and a phone's.
 - The lookout against a model that plays every reply, and the inquiry against one that plays on from the save, for each rival.
-- The triangles, the zigzag and the star, by their pixels at a desktop's width and a phone's. The Admiralty's words are in status regions, but no screen reader has been tried.
+- The triangles, the zigzag and the star, by their pixels at a desktop's width and a phone's. That the star's edge picks its point, by pressing it in twenty directions. The Admiralty's words are in status regions, but no screen reader has been tried.
 - That a save without a record opens with its moves. `stet check` also compares the saved type with the earlier ones in saved/.
 - The record, over reloads, in two tabs, with the storage full and with a save that can't be read. That the longest sentences fit a phone, and the picture in the test machine's fonts.
 - That an inquiry stops when the game changes, and that returning warns first. Page tests have no real worker, so the longest inquiry was timed by hand in Chromium. It took 1.5 seconds, or 3 when the worker couldn't be loaded and it ran between frames, and never held up the page for more than 25 ms.

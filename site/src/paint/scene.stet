@@ -36,7 +36,6 @@ pub fn paint(pen: Pen, game: Game, activity: Activity, shown: Signals, seconds: 
       paint_waters(pen, sea)
       paint_wedge(pen, game, shown)
       for point in sea.fleet(side).boats { marks.paint_halo(pen, side, point, seconds) }
-      paint_star(pen, shown)
       paint_afloat(pen, sea, seconds)
     }
     :aiming(boat, proposal) => paint_aiming(pen, game, boat, proposal, shown, seconds)
@@ -47,19 +46,19 @@ pub fn paint(pen: Pen, game: Game, activity: Activity, shown: Signals, seconds: 
     }
   }
 
+  if shown.counsel is some(move) {
+    signals.paint_counsel(pen, move, activity == :aiming(move.boat, move))
+  }
+
   if shown.danger is some(danger) {
     for point in danger.grounds { signals.paint_warning(pen, point) }
   }
 }
 
-// The wedge and the star go under the fish and the boats, so that they hide none of them.
+// The wedge goes under the fish and the boats, so that it hides none of them.
 fn paint_wedge(pen: Pen, game: Game, shown: Signals) {
   raider = game.sea.fleet(game.to_move().other())
   if shown.danger is some(danger) { signals.paint_wedge(pen, raider, danger.wedge) }
-}
-
-fn paint_star(pen: Pen, shown: Signals) {
-  if shown.counsel is some(move) { signals.paint_counsel(pen, move.to) }
 }
 
 // A legal move is drawn as if it had been made, and any other is crossed out.
@@ -76,7 +75,6 @@ fn paint_aiming(pen: Pen, game: Game, boat: Boat, proposal: Move?, shown: Signal
   marks.paint_halo(pen, side, sea.fleet(side).boats[boat], seconds)
   if refusal is none { marks.paint_course(pen, side, from, move.to) }
   if refusal == :rope_too_short { marks.paint_sketch(pen, sea.fleet(side), move, ink.black) }
-  paint_star(pen, shown)
   paint_afloat(pen, sea, seconds)
   if refusal is not none and move.to != from { marks.paint_cross(pen, move.to) }
 }

@@ -41,12 +41,18 @@ pub fn paint_warning(pen: Pen, point: Point) {
   write(pen, "!", center, "bold 21px", "#fff")
 }
 
-// The Admiral's star is hollow, and large enough to go round a ground or a boat.
-pub fn paint_counsel(pen: Pen, point: Point) {
+// The Admiral's star stays in the square that picks its point, so all of it can be pressed.
+pub fn paint_counsel(pen: Pen, move: Move, is_aimed: Bool) {
+  center = spot_of(move.to)
   trace_loop(pen, List.filled_by(10, i => {
-    spot_of(point).away(tau * (F64(i) / 10.0 - 0.25), if i % 2 == 0 { 54.0 } else { 32.0 })
+    center.away(tau * (F64(i) / 10.0 - 0.25), if i % 2 == 0 { 24.5 } else { 12.5 })
   }))
 
   stroke(pen, "#fff", 8.0)
-  stroke(pen, green, 4.5)
+  stroke(pen, green, 4.0)
+
+  // A hollow star lets a ground show through, but would be lost against the boat.
+  if not is_aimed { return }
+  fill(pen, green)
+  write(pen, "{move.boat + 1}", center, "bold 22px", "#fff")
 }

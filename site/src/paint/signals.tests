@@ -1,7 +1,7 @@
 import math { tau }
 import test_tabs { BrowserTab, TestColor, wait }
 import ../player {
-  chart, click_on, guidance, last_move, open_on_phone, open_saved, pixel, point_to, tap_on,
+  chart, click_on, guidance, last_move, open_on_phone, open_saved, pixel, point_to, touch,
 }
 import ../rules/endgames { long_game }
 import ../rules/survey
@@ -73,11 +73,10 @@ test "a friend's dangers are marked, with the wedge on red's fleet" {
   expect colors_by(tab, "H3", List.filled_by(24, i => (F64(i), -5.0))).any(is_violet)
 }
 
-// Whether there's a star around this point, going by a tip and a side that no neighbor of H10
-// covers.
+// Whether there's a star on this point, going by two tips and the notch between them.
 fn has_star(tab: BrowserTab, name: Str) -> Bool {
   wait(300ms)
-  colors_by(tab, name, [(31.7, 43.7), (35.1, -21.3)]).all(is_green)
+  colors_by(tab, name, [(0.0, -24.0), (7.3, -10.1), (22.8, -7.4)]).all(is_green)
 }
 
 test "the counseled point has a star until the position changes, wherever the pointer goes" {
@@ -174,6 +173,8 @@ test "the outermost pixel that counsel draws in any direction picks the counsele
 
   // The boat that's next to the star can still be picked.
   tab.press("h")
-  tap_on(tab, "H9")
+  touch(tab, "H9")
   expect guidance(tab) == "Row boat 3 to any gold mark."
+  tab.finger_up()
+  expect last_move(tab) == "3E2"
 }
