@@ -1,7 +1,7 @@
 import test_tabs { css, role, wait }
 import ../player {
-  chart, click_on, counsel, guidance, has_save, open_saved, pixel, point_to, row, save_of,
-  saved_record, start_game,
+  chart, click_on, counsel, guidance, has_save, last_move, open_saved, pixel, point_to, row,
+  save_of, saved_record, start_game,
 }
 import ../rules/endgames { long_game }
 
@@ -148,4 +148,18 @@ test "launching the same sea in round 1 wipes the record, and takes the counsel 
   start_game(tab, "Principality of Pedalo", "77")
   expect counsel(tab) == "" and guidance(tab) == "Your move, Republic. Pick a boat, or drag one."
   expect has_save(tab, save_of("principality", "", sea: 77), "")
+}
+
+test "holding Enter on the button only shows the counsel, and a fresh press rows it" {
+  set_time_limit(2m)
+  (count, point, record) = each((20, "H10", "west 11"), (22, "I10", "west 12"))
+  tab = open_saved("principality", long_game(count), sea: 77)
+  tab.focus("Ask the Admiral")
+  tab.key_down("enter")
+  for _ in 0..5 { tab.key_repeat("enter") }
+  tab.key_up("enter")
+  expect guidance(tab).starts_with("Row to {point}:")
+  expect has_save(tab, save_of("principality", long_game(count), sea: 77), record)
+  tab.press("enter")
+  expect last_move(tab) == "3{point}"
 }
