@@ -1,5 +1,7 @@
-import test_tabs { css, wait }
-import ./player { click_on, figures, guidance, open_game, open_saved }
+import test_tabs { BrowserTab, css, wait }
+import ./player {
+  chart, click_on, figures, guidance, open_first_visit, open_game, open_saved, save_of,
+}
 
 with test_tabs
 
@@ -66,6 +68,39 @@ test "holding any shortcut does just what one press of it does" {
   for _ in 0..3 { tab.key_repeat(key) }
   tab.key_up(key)
   expect (tab.stored(:local, "voyage"), tab.screen()) == once
+}
+
+// Holds a key down on a control, and expects its repeats to add nothing to the first press.
+fn hold(tab: BrowserTab, control: Str, key: Str) {
+  tab.focus(control)
+  tab.key_down(key)
+  once = (tab.stored(:local, "voyage"), tab.screen())
+  for _ in 0..2 { tab.key_repeat(key) }
+  expect (tab.stored(:local, "voyage"), tab.screen()) == once
+  tab.key_up(key)
+}
+
+// Puts a move in hand, which a repeat that reached the chart would row or let go, and then opens a
+// dialog if it's given that dialog's key.
+fn take_aim(tab: BrowserTab, opener: Str) {
+  tab.store(:local, "voyage", save_of("kingdom", "1E2 1I10"))
+  tab.reload()
+  for key in "1 left {opener}".words() { tab.press(key) }
+}
+
+test "a key that's held on any control acts once, wherever the focus then goes" {
+  set_time_limit(5m)
+  key = each("enter", "space", "escape")
+  tab = open_first_visit()
+  for (opener, within) in [("", "main"), ("n", "dialog"), ("?", "dialog")] {
+    take_aim(tab, opener)
+    var controls = tab.texts(css("{within} button"))
+    if opener == "" { controls.push(chart()) }
+    for control in controls {
+      take_aim(tab, opener)
+      hold(tab, control, key)
+    }
+  }
 }
 
 test "holding an arrow keeps moving the aim" {
