@@ -29,7 +29,7 @@ It's written in Stet, whose pages are experimental. It has been tried only in Ch
 - A tab only saves over the game that it shows. If another tab has changed the game first, this one shows that game, and drops its own move, take-back or request for counsel. **Launch** then has to be pressed again.
 - A tap or click never rows anywhere but to the point, or the star, that it pressed. A press that moves more than 8 px is a drag, and rows to where it ends.
 - Aiming never moves the chart, at any width from 280 px and in any font. Both hauls and their changes can be read meanwhile.
-- A shortcut acts once, however long its key is held. The arrows repeat.
+- A held key acts once, even if it has moved the focus, so rowing after **Ask the Admiral** takes a fresh press. The arrows repeat.
 
 ### The Admiralty
 
@@ -68,7 +68,7 @@ They share one gap. Each rule is proved for whatever game it's given. That the p
 - **The lookout.** It lists every ground in danger and no other, in order, and finds the worst wedge and its fish as the rules above say. Once the move is rowed, no reply can dispute a ground that the lookout left out for that move, or spoil more fish than it said. Its words and marks are only tested.
 - **Counsel.** It's the move that the Empire would choose in the mover's place, and is legal.
 - **The inquiry.** There's one exactly for a finished game that red lost or tied against a rival. If red follows counsel from the round that it finds, the first move is the one that it names, and red wins by exactly the score that it gives. No later round wins, and it finds none only if no round does. That it comes to an end, and that saving and replaying each move on the way gives that same game, are only tested.
-- **Help moves no boat.** The lookout, asking and an inquiry never play a move themselves. The lookout and the inquiry never save the game, and adding a round to the record of asking changes no move or score. The keys aren't covered, and holding Enter on **Ask the Admiral** does row the move (see REVIEWS.md).
+- **Help moves no boat.** The lookout, asking and an inquiry never play a move themselves. The lookout and the inquiry never save the game, and adding a round to the record of asking changes no move or score.
 - **Owning up.** Recording a request for counsel adds just the turn that's being played. The rules for moving, taking back and returning to a round keep the record. Each person's nation that's in the record gets one sentence, red's first, made from just its own rounds in rising order, and a rival gets none. Each sentence is written on the saved picture. That the atlas never names a round in which a nation didn't ask is only partly proved. It's only tested that the page saves every request, that it adds or loses no round in any other way, that a launch wipes the record, and that a sentence prints the right numbers.
 - **The atlas.** It's made from the turns that were played, with one plate for each round, in order. The verdict gives both scores, and names the nation with more fish, or a tie. The saved picture has those rounds in that order, that verdict and each plate's title. The nations' names, the titles' wording and the picture's layout and look are only tested.
 

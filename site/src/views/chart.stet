@@ -39,6 +39,8 @@ fn pointer_of(event: PointerEvent) -> Pointer {
   Pointer { id: event.id, x: event.client_x, y: event.client_y, point: point_under(event) }
 }
 
+// Only the arrows repeat. Any other key may be held over from a button or a dialog that has since
+// given the chart the focus.
 fn steer(event: KeyEvent) {
   if event.alt or event.ctrl or event.meta { return }
   match event.key {
@@ -46,8 +48,8 @@ fn steer(event: KeyEvent) {
     "ArrowRight" => helm.nudge(1, 0)
     "ArrowUp" => helm.nudge(0, -1)
     "ArrowDown" => helm.nudge(0, 1)
-    "Enter" | " " => helm.confirm()
-    "Escape" => helm.let_go()
+    "Enter" | " " => if not event.repeat { helm.confirm() }
+    "Escape" => if not event.repeat { helm.let_go() }
     else => return
   }
 
