@@ -1,7 +1,7 @@
-import test_tabs { css, role, wait }
+import test_tabs { BrowserTab, css, role, wait }
 import ../player {
-  chart, click_on, counsel, guidance, has_save, last_move, open_saved, pixel, point_to, row,
-  save_of, saved_record, start_game,
+  chart, click_on, counsel, guidance, has_save, last_move, open_first_visit, open_saved, pixel,
+  point_to, row, save_of, saved_record, start_game,
 }
 import ../rules/endgames { long_game }
 
@@ -162,4 +162,58 @@ test "holding Enter on the button only shows the counsel, and a fresh press rows
   expect has_save(tab, save_of("principality", long_game(count), sea: 77), record)
   tab.press("enter")
   expect last_move(tab) == "3{point}"
+}
+
+// Moves the mouse to this place in the window, which is over the chart.
+fn move_mouse(tab: BrowserTab, x: F64, y: F64) {
+  box = tab.bounding_box(chart())
+  tab.point_at(chart(), x - box.x, y - box.y)
+}
+
+fn middle_of(tab: BrowserTab, target: Str) -> (F64, F64) {
+  box = tab.bounding_box(target)
+  (box.x + box.width / 2.0, box.y + box.height / 2.0)
+}
+
+test "a mouse that rested through a reload takes over only by moving on or clicking" {
+  set_time_limit(2m)
+  tab = open_saved("principality", long_game(20), sea: 77)
+  point_to(tab, "G7")
+  tab.reload()
+  tab.press("h")
+  (x, y) = pixel(tab, chart(), "G7")
+  tab.point_at(chart(), x + 1.0, y)
+  move = each("3H10", "3G8", "3G7")
+  if move == "3G8" { point_to(tab, "G8") }
+  if move == "3G7" { click_on(tab, "G7") } else { tab.press("enter") }
+  expect last_move(tab) == move
+}
+
+test "a mouse that Launch has left over the chart doesn't knock the aim off the counsel" {
+  set_time_limit(2m)
+  tab = open_first_visit()
+  tab.resize(1920, 950)
+  tab.click("New game")
+  tab.type(css("#sea"), "77")
+  (x, y) = middle_of(tab, "Launch")
+  tab.click("Launch")
+  tab.press("h")
+  move_mouse(tab, x + 1.0, y)
+  tab.press("enter")
+  expect last_move(tab) == "1E2"
+}
+
+test "after a refused click, leaving the chart shows the refusal, until the player asks again" {
+  set_time_limit(2m)
+  tab = open_saved("principality", long_game(20), sea: 77)
+  tab.press("h")
+  click_on(tab, "A1")
+  point_to(tab, "G8")
+  tab.hover("Rules")
+  tab.press("enter")
+  expect guidance(tab) == "A1 is too far. A boat rows 4 leagues at most."
+  expect has_save(tab, save_of("principality", long_game(20), sea: 77), "west 11")
+  tab.press("h")
+  tab.press("enter")
+  expect last_move(tab) == "3H10"
 }
