@@ -1,7 +1,7 @@
 import test_tabs { BrowserTab, css, role, wait }
 import ../player {
   chart, click_on, counsel, guidance, has_save, last_move, open_first_visit, open_saved, pixel,
-  point_to, row, save_of, saved_record, start_game,
+  point_to, row, save_of, saved_record, start_game, tap_on,
 }
 import ../rules/endgames { long_game }
 
@@ -216,4 +216,52 @@ test "after a refused click, leaving the chart shows the refusal, until the play
   tab.press("h")
   tab.press("enter")
   expect last_move(tab) == "3H10"
+}
+
+// The ways that a mouse comes to be on a point, in most of which the chart doesn't see it arrive.
+type Arrival = moved | reloaded | dialog_closed | atlas_closed | scrolled | resized | after_a_tap
+
+test "however the mouse came to rest, counsel keeps the aim until it moves to another point" {
+  set_time_limit(3m)
+  arrival = Arrival.all[each(0..Arrival.all.size)]
+  tab = open_saved("kingdom", long_game(20), sea: 77)
+  tab.resize(1280, if arrival == :scrolled { 400 } else { 800 })
+  (x, y) = middle_of(tab, chart())
+  if arrival == :atlas_closed {
+    tab.store(:local, "voyage", save_of("kingdom", long_game(24), sea: 77))
+  }
+
+  if arrival == :dialog_closed { tab.press("?") }
+  under = if arrival == :dialog_closed { css("dialog") } else { css("body") }
+  box = tab.bounding_box(under)
+  tab.point_at(under, x - box.x, y - box.y)
+  match arrival {
+    :moved => {}
+    :reloaded => tab.reload()
+    :dialog_closed => tab.press("escape")
+    :atlas_closed => tab.press("u")
+    :scrolled => tab.scroll_by(chart(), 0.0, 50.0)
+    :resized => tab.resize(1280, 660)
+    :after_a_tap => tap_on(tab, "A1")
+  }
+
+  tab.press("h")
+  counseled = guidance(tab)
+  expect counseled.starts_with("Row to")
+  for nudge in [1.0, 2.0, 1.0] {
+    move_mouse(tab, x + nudge, y)
+    expect guidance(tab) == counseled
+  }
+
+  point_to(tab, "G8")
+  expect guidance(tab).contains("G8")
+}
+
+test "a mouse that comes from off the chart takes over at the first point that it reaches" {
+  set_time_limit(2m)
+  tab = open_saved("principality", long_game(20), sea: 77)
+  point_to(tab, "G8")
+  tab.click("Ask the Admiral")
+  point_to(tab, "G8")
+  expect guidance(tab).starts_with("Row to G8:")
 }
