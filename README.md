@@ -38,7 +38,8 @@ Looking out, asking and holding an inquiry never move a boat. Only asking change
 - **The lookout** is turned on and off by its button or L. It starts off, and the browser remembers the choice apart from the game. It shows on a person's turn, and at no other time. It goes by the move that's previewed or, with no legal move in hand, by the boats as they stand.
 - A ground is in danger if the mover holds it alone, and the other nation could dispute it by one legal move on its next turn. A haul follows blue's move, so blue's dangers go by the next round's shoals and rope, and in round 12 it has none. They're listed by column and then by row, and each has a warning triangle on the chart.
 - The worst wedge, outlined with a zigzag, is the move that would spoil the most of those fish. Ties go to the least rope, then the lowest boat, the northmost point and the westmost. Rope is measured as it is for a move, with each side rounded up to a millionth of a league.
-- **Counsel,** from **Ask the Admiral** or H, is the move that the Empire would choose in the mover's place. It's named, picked and aimed, and Enter rows it. Its words and its star stay until the position changes or a game is launched. Every part of the star picks the counseled point, and it covers no other point's square. It's solid, with the boat's number, while that boat is aimed at it, and otherwise hollow. The pointer takes over the aim once it moves to another point, and when it leaves the chart that boat is aimed at the star again. Asking does nothing unless it's a person's turn.
+- **Counsel,** from **Ask the Admiral** or H, is the move that the Empire would choose in the mover's place. It's named, picked and aimed, and Enter rows it. Its words and its star stay until the position changes or a game is launched. Every part of the star picks the counseled point, and it covers no other point's square. It's solid, with the boat's number, while that boat is aimed at it, and otherwise hollow. Asking does nothing unless it's a person's turn.
+- The pointer takes over the aim from counsel once it moves to another point, or clicks any. Where the page can't tell which point the mouse was resting on, as after a reload, it takes the first that it sees it on. When the pointer leaves the chart, the counseled boat is aimed at the star again if it's still picked. But after a refused click, leaving shows the refusal and doesn't aim at the star.
 - **The inquiry** is offered by the atlas of a game that was lost or tied against a rival. It finds the latest round from which red would have won by following counsel to the end, against the rival's real replies. A tie isn't a win. It stops if the game changes, and its finding isn't saved.
 - Returning to that round first warns that it replaces the atlas. It drops every move from red's in that round onward, and saves as a take-back does.
 
@@ -49,6 +50,7 @@ The atlas never names a round in which that nation didn't ask. Owning up costs n
 - A nation has consulted the Admiral in a round if its player asked during that turn, whichever move was then rowed. Asking twice counts once. Asking when it's no person's turn doesn't count, and nor does the lookout, an inquiry or happening on the Admiral's move.
 - The record of those rounds is saved with the game, as soon as the player asks. Taking back and returning to an inquiry's round keep it. Launching a game wipes it, even on the same sea. A game that was saved without a record starts with an empty one.
 - While a save can't be read, asking leaves it as it is. The round is saved with the player's first move, so a reload before that move forgets it.
+- While the storage is full, counsel is still given, and the page says that it couldn't save. The round goes with the next save that works, so a reload before that forgets it.
 - Under its verdict, the atlas and its picture give a sentence for each nation that consulted, red's first, and never one for a rival. The rounds are in rising order: "The Republic consulted the Admiral in round 11.", "in rounds 11 and 12.", "in rounds 8, 9 and 12." or, for all twelve, "in every round."
 
 ## What's proved
@@ -81,6 +83,7 @@ They share one gap. Each rule is proved for whatever game it's given. That the p
 - That rivals find wedges and prefer open water in set positions, and that each beats the one below it over three seas. Three whole games between them match those that a separate model played, move for move.
 - The notice of a save that can't be read, and that only a move or a launch replaces that save. The notice is an alert, but no screen reader has been tried.
 - The New game dialog's warning after each move of a game, and its focus for each opponent. That Enter in a dialog replaces a game only from **Launch**, the sea's number or **Return**.
+- That a resting mouse leaves the aim on the counsel, after a reload, a launch, a dialog, a scroll or a resize. That a key held on any control acts once.
 - That a tap or click that slips a little picks the boat or point that it pressed.
 - That aiming doesn't move the chart, in windows from 220 to 844 px wide, scrolled to the top or the foot. Tests have one font and no scrollbars, so four more fonts and a desktop's scrollbar were tried by hand.
 - The tags under boats, by counting the fish on every one in an atlas, and on the chart at a desktop's width and a phone's.

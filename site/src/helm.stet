@@ -20,9 +20,6 @@ var pressed: Pointer? = none
 // Why the last press did nothing.
 var complaint: Text? = none
 
-// The point that the pointer was last over.
-var pointed: Point? = none
-
 // The Admiral's move in this position, once it's been asked for.
 pub var counsel: Move? = none
 
@@ -147,10 +144,10 @@ fn point_meant(pointer: Pointer) -> Point? {
 
 fn is_ignored(id: Int) -> Bool { @pressed is some(down) and down.id != id }
 
-pub fn hover(pointer: Pointer) {
+// The pointer has moved, from the same point or another.
+pub fn hover(pointer: Pointer, from: Point?) {
   // A hand that rests on the mouse mustn't knock the aim off the counsel.
-  if @counsel is not none and pointer.point == @pointed { return }
-  @pointed = pointer.point
+  if @counsel is not none and @pressed is none and pointer.point == from { return }
   if @boat is not none and not is_ignored(pointer.id) { @aim = point_meant(pointer) }
 }
 
@@ -165,6 +162,6 @@ pub fn release(pointer: Pointer) {
 // counseled one it's aimed there again, unless that would hide why a move was refused.
 pub fn abandon(id: Int) {
   if is_ignored(id) { return }
-  (@pressed, @aim, @pointed) = (none, none, none)
+  (@pressed, @aim) = (none, none)
   if @counsel is some(move) and @boat == move.boat and @complaint is none { @aim = move.to }
 }

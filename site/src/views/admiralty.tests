@@ -253,8 +253,8 @@ test "however the mouse came to rest, counsel keeps the aim until it moves to an
     expect guidance(tab) == counseled
   }
 
-  point_to(tab, "G8")
-  expect guidance(tab).contains("G8")
+  point_to(tab, "J8")
+  expect guidance(tab).starts_with("Row to J8:")
 }
 
 test "a mouse that comes from off the chart takes over at the first point that it reaches" {

@@ -28,15 +28,17 @@ fn animate(canvas: HTMLCanvasElement) {
   }
 }
 
-fn point_under(event: PointerEvent) -> Point? {
+// The point that's under this place in the window, with the chart where the event found it.
+fn point_under(event: PointerEvent, x: F64, y: F64) -> Point? {
   Spot {
-    x: event.x * layout.width / event.width,
-    y: event.y * layout.height / event.height,
+    x: (x - event.client_x + event.x) * layout.width / event.width,
+    y: (y - event.client_y + event.y) * layout.height / event.height,
   }.point()
 }
 
 fn pointer_of(event: PointerEvent) -> Pointer {
-  Pointer { id: event.id, x: event.client_x, y: event.client_y, point: point_under(event) }
+  (x, y) = (event.client_x, event.client_y)
+  Pointer { id: event.id, x, y, point: point_under(event, x, y) }
 }
 
 // Only the arrows repeat. Any other key may be held over from a button or a dialog that has since
@@ -57,6 +59,21 @@ fn steer(event: KeyEvent) {
 }
 
 pub view Chart() {
+  // This is a place in the window and not a point, since the chart may move under a resting mouse.
+  var last_seen: (F64, F64)? = none
+
+  fn follow(event: PointerEvent) {
+    // A browser that can't tell where the pointer was says that it hasn't moved.
+    (x, y) = @last_seen else (event.client_x - event.dx, event.client_y - event.dy)
+    @last_seen = (event.client_x, event.client_y)
+    helm.hover(pointer_of(event), point_under(event, x, y))
+  }
+
+  fn lose_sight(event: PointerEvent) {
+    @last_seen = none
+    helm.abandon(event.id)
+  }
+
   <canvas
     id="chart"
     role="application"
@@ -66,10 +83,10 @@ pub view Chart() {
     on.keydown={steer(event)}
     on.mount={await animate(element)}
     on.pointerdown={if event.button == 0 { helm.press(pointer_of(event)) }}
-    on.pointermove={helm.hover(pointer_of(event))}
+    on.pointermove={follow(event)}
     on.pointerup={helm.release(pointer_of(event))}
-    on.pointercancel={helm.abandon(event.id)}
-    on.pointerleave={helm.abandon(event.id)}
+    on.pointercancel={lose_sight(event)}
+    on.pointerleave={lose_sight(event)}
   ></canvas>
   <p id="positions" class="sr-only">{advice.positions(session.game.sea, session.opponent)}</p>
 }
