@@ -33,7 +33,7 @@ It's written in Stet, whose pages are experimental. It has been tried only in Ch
 
 ### The Admiralty
 
-Looking out, asking and holding an inquiry never move a boat. Only asking changes the saved game, and only its record.
+Looking out, asking and holding an inquiry never move a boat. Only asking changes the saved game, and only its record. Like any save, it also stores whatever full storage had left unsaved.
 
 - **The lookout** is turned on and off by its button or L. It starts off, and the browser remembers the choice apart from the game. It shows on a person's turn, and at no other time. It goes by the move that's previewed or, with no legal move in hand, by the boats as they stand.
 - A ground is in danger if the mover holds it alone, and the other nation could dispute it by one legal move on its next turn. A haul follows blue's move, so blue's dangers go by the next round's shoals and rope, and in round 12 it has none. They're listed by column and then by row, and each has a warning triangle on the chart.
@@ -57,7 +57,7 @@ The atlas never names a round in which that nation didn't ask. Owning up costs n
 
 These hold for every input, in calls that return. Those about the page's moves, its saves and its picture rely on Stet's model of a page, which is experimental.
 
-They share one gap. Each rule is proved for whatever game it's given. That the page gives it the current game, at the right moment, and then shows or saves the answer, is only tested. So is what each key and button does.
+They share one gap. Each rule is proved for whatever game it's given. Except for what asking saves, that the page gives it the current game, at the right moment, and then shows or saves the answer, is only tested. So is what each key and button does.
 
 - **Waters.** A point is outside a nation's waters exactly when a straight line parts it from all four vessels. So the waters are what a tight rope encloses, with the rope itself.
 - **Scoring.** Each ground is counted once: for one nation, as disputed, or as open. An overlap earns nothing. If the nations swapped fleets they would swap hauls, so both have the same rule for borders. A score changes only at the end of a round, by that round's haul, and the leader is the nation with more fish.
@@ -71,6 +71,7 @@ They share one gap. Each rule is proved for whatever game it's given. That the p
 - **Counsel.** It's the move that the Empire would choose in the mover's place, and is legal.
 - **The inquiry.** There's one exactly for a finished game that red lost or tied against a rival. If red follows counsel from the round that it finds, the first move is the one that it names, and red wins by exactly the score that it gives. No later round wins, and it finds none only if no round does. That it comes to an end, and that saving and replaying each move on the way gives that same game, are only tested.
 - **Help moves no boat.** The lookout, asking and an inquiry never play a move themselves. The lookout and the inquiry never save the game, and adding a round to the record of asking changes no move or score.
+- **Asking keeps the saved game.** Whatever asking saves has the sea, the opponent and the moves of the game that the page has open, and saving passes on just the game that it's given. Apart from the page's views, only a rival's reply saves. The proof ends at the one line that hands the game to Stet's storage slot, whose text a claim can't see. That the open game is the stored one, and that H and the button do nothing but ask, are only tested.
 - **Owning up.** Recording a request for counsel adds just the turn that's being played. The rules for moving, taking back and returning to a round keep the record. Each person's nation that's in the record gets one sentence, red's first, made from just its own rounds in rising order, and a rival gets none. Each sentence is written on the saved picture. That the atlas never names a round in which a nation didn't ask is only partly proved. It's only tested that the page saves every request, that it adds or loses no round in any other way, that a launch wipes the record, and that a sentence prints the right numbers.
 - **The atlas.** It's made from the turns that were played, with one plate for each round, in order. The verdict gives both scores, and names the nation with more fish, or a tie. The saved picture has those rounds in that order, that verdict and each plate's title. The nations' names, the titles' wording and the picture's layout and look are only tested.
 
@@ -90,6 +91,7 @@ They share one gap. Each rule is proved for whatever game it's given. That the p
 - The lookout against a model that plays every reply, and the inquiry against one that plays on from the save, for each rival.
 - The triangles, the zigzag and the star, by their pixels at a desktop's width and a phone's. That the star's edge picks its point, by pressing it in twenty directions. The Admiralty's words are in status regions, but no screen reader has been tried.
 - That a save without a record opens with its moves. `stet check` also compares the saved type with the earlier ones in saved/.
+- That asking leaves the sea, opponent and moves in the browser's storage as they were, by key and by button, in 48 drawn games that cover every turn.
 - The record, over reloads, in two tabs, with the storage full and with a save that can't be read. That the longest sentences fit a phone, and the picture in the test machine's fonts.
 - That an inquiry stops when the game changes, and that returning warns first. Page tests have no real worker, so the longest inquiry was timed by hand in Chromium. It took 1.5 seconds, or 3 when the worker couldn't be loaded and it ran between frames, and never held up the page for more than 25 ms.
 - The rest of what the page does and shows. Tests in Chromium use the pointer, fingers and keys, hold keys down, interrupt moves, reload, and open a second tab or miss its saves. They read back each opponent's reply, the scoreboard, the gazette, the atlas and sample pixels of the maps.

@@ -36,6 +36,9 @@ claim never uses session.save except [
   session.start,
 ]
 
+// Outside the views, only the rival's task saves. So no task can change the game after asking.
+claim never uses session.save except [Page, session.take_rivals_turn]
+
 // Only asking the Admiral adds to the record. Any other save keeps it, or is of a new game.
 claim before session.save(next) {
   Voyage.with_consultation returned next

@@ -68,6 +68,13 @@ pub fn ask_admiral() {
   claim never uses Storage.set except [session.record_consultation]
   claim before rival.counsel(_) { session.record_consultation returned true }
 
+  // Whatever it saves has the sea, the opponent and the moves of the game that the page has open.
+  claim before session.save(next) {
+    any session.voyage returned open {
+      next.sea == open.sea and next.opponent == open.opponent and next.moves == open.moves
+    }
+  }
+
   if not session.awaits_player or not session.record_consultation() { return }
   move = rival.counsel(session.game)
   select(move.boat)

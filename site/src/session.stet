@@ -70,10 +70,15 @@ fn stored() -> Voyage {
 // Saves in place of the game that this tab shows. If another tab has changed that game and this one
 // hasn't heard yet, it keeps and shows the other tab's, and returns false.
 fn save(next: Voyage) -> Bool {
+  // It writes the game that it's given, and no other.
+  claim before put_in_slot(written) { written == next }
+  claim before Storage.set(_, key, text) { key != save_key or text == json.encode(next) }
+  claim never uses Storage.set except [put_in_slot, Storage.set]
+
   newest = stored()
   @is_behind = newest != @voyage and newest != @last_stored
   if @is_behind { return false }
-  @saved.set(next)
+  put_in_slot(next)
 
   // The slot sees no change in launching the game that stands in for a save that it can't read.
   if @saved.is_unreadable and next == first_voyage {
@@ -83,6 +88,9 @@ fn save(next: Voyage) -> Bool {
   (@last_stored, @has_moved_on) = (stored(), true)
   true
 }
+
+// A claim can't name the slot's own `set`, or see the text that it writes.
+fn put_in_slot(written: Voyage) { @saved.set(written) }
 
 // `save` can't call the slot's `read_again` or `change` itself. Either may run a handler, and the
 // prover can't count a rival's moves across that.

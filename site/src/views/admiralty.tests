@@ -1,9 +1,15 @@
+import json
+import random
 import test_tabs { BrowserTab, css, role, wait }
 import ../player {
   chart, click_on, counsel, guidance, has_save, last_move, open_first_visit, open_saved, pixel,
-  point_to, row, save_of, saved_record, start_game, tap_on,
+  point_to, row, save_of, saved_game, saved_record, start_game, tap_on,
 }
 import ../rules/endgames { long_game }
+import ../rules/moves { legal_moves }
+import ../rules/survey { SeaNumber }
+import ../voyage { Voyage }
+import ../words/nations { Opponent }
 
 with test_tabs
 
@@ -162,6 +168,37 @@ test "holding Enter on the button only shows the counsel, and a fresh press rows
   expect has_save(tab, save_of("principality", long_game(count), sea: 77), record)
   tab.press("enter")
   expect last_move(tab) == "3{point}"
+}
+
+// A game of random legal moves that's at a person's turn, with some random asking on the way.
+fn drawn_voyage(played: Int, seed: Int) -> Voyage {
+  var picks = random.new(seed)
+  opponent = if played % 2 == 1 { Opponent.kingdom } else { Opponent.all[picks.below(4)] }
+  var voyage = Voyage { sea: SeaNumber(1 + picks.below(9999)), opponent }
+  for _ in 0..played {
+    if picks.below(4) == 0 { voyage = voyage.with_consultation() }
+    game = voyage.game()
+    legal = legal_moves(game.sea, game.to_move(), game.rope())
+    voyage = voyage.with_move(legal[picks.below(legal.size)])
+  }
+
+  voyage
+}
+
+// This covers what the claims on asking take on trust: the key, the button and the storage itself.
+test "asking leaves the stored sea, opponent and moves, at every turn of drawn games" {
+  set_time_limit(3m)
+  is_by_key = each(true, false)
+  tab = open_first_visit()
+  for played in 0..24 {
+    before = drawn_voyage(played, if is_by_key { played } else { 24 + played })
+    tab.store(:local, "voyage", json.encode(before))
+    if is_by_key { tab.press("h") } else { tab.click("Ask the Admiral") }
+    wait(1s)
+    after = saved_game(tab)
+    expect (after.sea, after.opponent, after.moves) == (before.sea, before.opponent, before.moves)
+    expect counsel(tab) != "" and after.has_mover_consulted()
+  }
 }
 
 // Moves the mouse to this place in the window, which is over the chart.
