@@ -84,7 +84,7 @@ They share one gap. Each rule is proved for whatever game it's given. Except for
 - That rivals find wedges and prefer open water in set positions, and that each beats the one below it over three seas. Three whole games between them match those that a separate model played, move for move.
 - The notice of a save that can't be read, and that only a move or a launch replaces that save. The notice is an alert, but no screen reader has been tried.
 - The New game dialog's warning after each move of a game, and its focus for each opponent. That Enter in a dialog replaces a game only from **Launch**, the sea's number or **Return**.
-- That a resting mouse leaves the aim on the counsel, after a reload, a launch, a dialog, a scroll or a resize. That a key held on any control acts once.
+- That a resting mouse leaves the aim on the counsel, after a reload, a launch, a dialog, a scroll or a resize. That a key acts once when it's held on the chart, or on any button beside it or in its dialogs.
 - That a tap or click that slips a little picks the boat or point that it pressed.
 - That aiming doesn't move the chart, in windows from 220 to 844 px wide, scrolled to the top or the foot. Tests have one font and no scrollbars, so four more fonts and a desktop's scrollbar were tried by hand.
 - The tags under boats, by counting the fish on every one in an atlas, and on the chart at a desktop's width and a phone's.
