@@ -1,6 +1,7 @@
 import test_tabs { BrowserTab, css, wait }
 import ./player {
-  chart, click_on, figures, guidance, open_first_visit, open_game, open_saved, save_of,
+  chart, click_on, figures, guidance, has_save, open_first_visit, open_game, open_saved, save_of,
+  start_game,
 }
 
 with test_tabs
@@ -110,4 +111,24 @@ test "holding an arrow keeps moving the aim" {
   for _ in 0..2 { tab.key_repeat("right") }
   tab.key_up("right")
   expect guidance(tab).starts_with("Row to F4:")
+}
+
+// This is README.md's example.
+test "an arrow picks the first boat, but not with Ctrl, and Space rows" {
+  set_time_limit(2m)
+  tab = open_first_visit()
+  start_game(tab, "Principality of Pedalo", "77")
+  tab.focus(chart())
+  to_d4 = "Row to D4: your haul stays at 2, and the Principality’s stays at 2."
+  for key in ["right", "ctrl+up"] {
+    tab.press(key)
+    expect guidance(tab) == to_d4
+  }
+
+  for key in ["right", "up", "up"] { tab.press(key) }
+  expect guidance(tab)
+    == "Row to E2: your haul rises from 2 to 4, and the Principality’s stays at 2."
+  tab.press("space")
+  wait(4s)
+  expect has_save(tab, save_of("principality", "1E2 1I10", sea: 77), "")
 }

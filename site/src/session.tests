@@ -5,7 +5,7 @@ import ./player {
   click_on, counsel, figures, guidance, has_save, lookout, open_first_visit, open_game, open_saved,
   row, save_of, saved_game, saved_record, start_game,
 }
-import ./rules/endgames
+import ./rules/endgames { long_game }
 
 with test_tabs
 
@@ -223,6 +223,17 @@ test "asking that couldn't be saved still gets counsel, and is saved with the ne
   expect has_save(tab, save_of("kingdom", "1E2 1I10 3F6"), "west 2")
 }
 
+test "the page says that it couldn't save asking, and a reload forgets it" {
+  set_time_limit(2m)
+  tab = open_saved("principality", long_game(20), sea: 77)
+  tab.set_storage_full(true)
+  tab.press("h")
+  expect counsel(tab) == "The Admiral counsels boat 3 to H10."
+  expect tab.is_visible("Your changes couldn't be saved on this device.")
+  tab.reload()
+  expect has_save(tab, save_of("principality", long_game(20), sea: 77), "")
+}
+
 test "a tab catches up however it came by its game, even with one that it has shown before" {
   set_time_limit(2m)
   tab = open_saved("kingdom", "1E2 1I10")
@@ -337,6 +348,17 @@ test "asking while the save can't be read is saved with the first move, in that 
   expect (counsel(tab) != "") == (ending == "kept")
   row(tab, "C4", "E2")
   expect has_save(tab, save_of("principality", "1E2"), if ending == "kept" { "west 1" } else { "" })
+}
+
+test "a reload forgets asking while the save can't be read" {
+  set_time_limit(2m)
+  tab = open_unreadable("\{")
+  tab.press("h")
+  expect counsel(tab) != ""
+  tab.reload()
+  expect tab.is_visible(notice) and counsel(tab) == ""
+  row(tab, "C4", "E2")
+  expect has_save(tab, save_of("principality", "1E2"), "")
 }
 
 test "a first visit has no notice" { expect not open_first_visit().is_visible(notice) }

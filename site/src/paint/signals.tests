@@ -101,6 +101,29 @@ test "the counseled point has a star until the position changes, wherever the po
   expect not has_star(tab, "H10")
 }
 
+// The color in the star's top arm, which is clear of its number, and at the gold mark in its
+// middle.
+fn inside_star(tab: BrowserTab) -> List<TestColor> {
+  wait(300ms)
+  colors_by(tab, "H10", [(0.0, -12.0), (0.0, 0.0)])
+}
+
+test "the star is solid while its boat is aimed at it, and otherwise shows the gold mark" {
+  set_time_limit(2m)
+  tab = open_saved("principality", long_game(20), sea: 77)
+  tab.resize(1280, 800, pixel_ratio: 2.0)
+  gold = TestColor { r: 245, g: 189, b: 48, a: 255 }
+  tab.press("h")
+  solid = inside_star(tab)
+  expect is_green(solid[0]) and solid[1] != gold
+  point_to(tab, "G7")
+  point_to(tab, "G8")
+  hollow = inside_star(tab)
+  expect has_star(tab, "H10") and not is_green(hollow[0]) and hollow[1] == gold
+  tab.hover("Rules")
+  expect inside_star(tab) == solid
+}
+
 // Offsets from a point, from just beyond its neighbors inward, at this part of a turn from north.
 fn ray(turn: F64) -> List<(F64, F64)> {
   List.filled_by(26, i => {

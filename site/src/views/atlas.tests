@@ -2,7 +2,10 @@
 // them.
 import json
 import test_tabs { BrowserTab, TestColor, TestFile, becomes_true, css, wait }
-import ../player { color_near, open_saved, owner, row, saved_game, verdict_and_admissions }
+import ../player {
+  color_near, guidance, open_saved, owner, row, saved_game, verdict_and_admissions,
+}
+import ../rules/endgames { long_game }
 import ../rules/game { Round }
 import ../voyage { Consultation, Voyage }
 import ./png { Picture }
@@ -28,6 +31,24 @@ test "the last move brings the atlas, and taking it back returns to the game" {
   row(tab, "D4", "E3")
   wait(2s)
   expect tab.is_visible("Each nation lands 193 fish, and both declare victory.")
+}
+
+test "the last nets come in before the atlas opens, and its subtitle names the sea" {
+  set_time_limit(2m)
+  tab = open_saved("kingdom", long_game(23), sea: 77)
+  row(tab, "G10", "D9")
+  expect guidance(tab) == "The last nets are in. Send for the cartographer!"
+  wait(2s)
+  expect tab.has_text(css(".subtitle"), "Sea No. 77,")
+}
+
+test "a tie's atlas is dedicated to both nations" {
+  set_time_limit(2m)
+  tab = open_saved("principality", "{endgames.on_sea_64} 3J1", sea: 64)
+  expect tab.texts(css(".verdict, .dedication")) == [
+    "Each nation lands 281 fish, and both declare victory.",
+    "Dedicated equally to both Powers, each of which has asked to be named first.",
+  ]
 }
 
 test "each plate has its own round's hauls, title and borders" {
@@ -68,6 +89,15 @@ test "the large map plays through the rounds, and then follows the slider" {
   expect color_near(tab, "E3", 30.0, 30.0, target: map).g > claimed.g + 60
 }
 
+test "with reduced motion, the large map goes straight to the last round" {
+  set_time_limit(2m)
+  tab = open_saved("principality", long_game(24), sea: 77)
+  tab.set_reduced_motion(true)
+  tab.reload()
+  wait(1s)
+  expect tab.texts(css(".frontispiece figcaption span")) == ["Round 12"]
+}
+
 test "the atlas fits a phone, and a new game can be started from it" {
   set_time_limit(2m)
   tab = open_atlas()
@@ -86,6 +116,13 @@ test "the table has each round's hauls, disputes and areas" {
   cells = tab.texts(css(".ledger tbody td"))
   expect cells[24..30] == ["5", "19", "21", "3", "18.0", "17.5"]
   expect cells[66..] == ["12", "23", "16", "7", "35.0", "25.0"]
+}
+
+test "two clicks on a heading sort the table by that column, with the most first" {
+  set_time_limit(2m)
+  tab = open_saved("principality", long_game(24), sea: 77)
+  for _ in 0..2 { tab.click("Fish in dispute") }
+  expect tab.texts(css(".ledger tbody td:first-child"))[..4] == ["12", "10", "11", "9"]
 }
 
 // The list of downloads has those of earlier tabs too.

@@ -89,3 +89,11 @@ test "an unsteady tap or click picks the boat or point that it pressed, and a sl
     }
   }
 }
+
+test "the chart's description lists every ground, by column and then by row" {
+  tab = open_saved("principality", "", sea: 77)
+  expect tab.attribute(chart(), "aria-describedby") == "positions"
+  (_, grounds) = tab.texts(css("#positions"))[0].cut_text(" Fish: ")
+  listed = (grounds else panic("no fish are listed")).split_text(", ").list()
+  expect listed.size == 24 and listed[..3] == ["1 at B6", "1 at B9", "1 at C7"]
+}
