@@ -3,6 +3,7 @@ import widgets/shortcuts
 import ./commands
 import ./helm
 import ./rules/game { Game }
+import ./saving
 import ./session
 import ./views/admiralty { Admiralty }
 import ./views/atlas { Atlas }
@@ -24,11 +25,13 @@ claim before session.play(move) {
   Game.refusal(move: move) returned none or session.ponder returned move
 }
 
-// Every save of the game goes through the one function that minds other tabs, and only `play` adds
-// a move. `toggle` claims that it leaves the game's key alone.
-claim never uses Storage.set except [session.save, watch.toggle]
+// Every save of the game goes through the one function that minds other tabs. `toggle` claims that
+// it leaves the game's key alone.
+claim never uses Storage.set except [saving.save, watch.toggle]
 
-claim never uses session.save except [
+// The game is saved for just five reasons: a move, a take-back, asking, returning to a round or a
+// launch.
+claim never uses saving.save except [
   session.play,
   session.take_back,
   session.record_consultation,
@@ -36,11 +39,12 @@ claim never uses session.save except [
   session.start,
 ]
 
-// Outside the views, only the rival's task saves. So no task can change the game after asking.
-claim never uses session.save except [Page, session.take_rivals_turn]
+// Only the views and the rival's task can set off any of those five. So no other task can change
+// the game after asking.
+claim never uses saving.save except [Page, session.take_rivals_turn]
 
-// Only asking the Admiral adds to the record. Any other save keeps it, or is of a new game.
-claim before session.save(next) {
+// What's saved is the answer of one of Voyage's four rules for changing a game, or a new game.
+claim before saving.save(next) {
   Voyage.with_consultation returned next
     or Voyage.with_move returned next
     or Voyage.taken_back returned next
@@ -48,6 +52,10 @@ claim before session.save(next) {
     or (next.moves.is_empty() and next.consulted.is_empty())
 }
 
+// Of those rules, only `with_move` adds a move, and only `play` uses it.
+claim never uses Voyage.with_move except [session.play]
+
+// Only `with_consultation` adds to the record, and only asking the Admiral uses it.
 claim never uses Voyage.with_consultation except [session.record_consultation]
 claim never uses session.record_consultation except [helm.ask_admiral]
 claim never uses helm.ask_admiral except [commands.run]
@@ -63,7 +71,7 @@ view Page() {
   }
 
   <div class="page light" on.keydown={obey(event)}>
-    if session.has_lost_game {
+    if saving.has_lost_game {
       <p class="lost-game" role="alert">
         "Your saved game couldn't be read, so this is a new one."
       </p>

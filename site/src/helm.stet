@@ -2,6 +2,7 @@
 import ./rules/fleet { Boat, Move }
 import ./rules/grid { Point, point_at }
 import ./rules/rival
+import ./saving
 import ./session
 import ./words/advice
 
@@ -69,7 +70,7 @@ pub fn ask_admiral() {
   claim before rival.counsel(_) { session.record_consultation returned true }
 
   // Whatever it saves has the sea, the opponent and the moves of the game that the page has open.
-  claim before session.save(next) {
+  claim before saving.save(next) {
     any session.voyage returned open {
       next.sea == open.sea and next.opponent == open.opponent and next.moves == open.moves
     }
