@@ -2,6 +2,7 @@ import json
 import widgets/shortcuts
 import ./commands
 import ./helm
+import ./opposition
 import ./rules/game { Game }
 import ./saving
 import ./session
@@ -19,10 +20,10 @@ import ./watch
 
 // A move is only made by a player at the helm, once the rules have allowed it, or by the rival's
 // task, with what `ponder` chose. That function claims that it's the rival's best.
-claim never uses session.play except [helm.confirm, session.take_rivals_turn]
+claim never uses session.play except [helm.confirm, opposition.take_rivals_turn]
 
 claim before session.play(move) {
-  Game.refusal(move: move) returned none or session.ponder returned move
+  Game.refusal(move: move) returned none or opposition.ponder returned move
 }
 
 // Every save of the game goes through the one function that minds other tabs. `toggle` claims that
@@ -41,7 +42,7 @@ claim never uses saving.save except [
 
 // Only the views and the rival's task can set off any of those five. So no other task can change
 // the game after asking.
-claim never uses saving.save except [Page, session.take_rivals_turn]
+claim never uses saving.save except [Page, opposition.take_rivals_turn]
 
 // What's saved is the answer of one of Voyage's four rules for changing a game, or a new game.
 claim before saving.save(next) {

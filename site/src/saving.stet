@@ -7,7 +7,7 @@
 // - What's stored can't be read, so a fresh game is open in its place (`stand_in`).
 import json
 import storage
-import ./session
+import ./pacing
 import ./voyage { Voyage }
 
 const save_key = "voyage"
@@ -83,5 +83,5 @@ task catch_up {
 // Starts afresh from what another tab has stored.
 fn follow_other_tab() {
   (@last_stored, @stand_in) = (@slot.value, first_voyage)
-  session.stop_playing_out()
+  pacing.stop()
 }

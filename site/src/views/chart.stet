@@ -1,6 +1,8 @@
 // The canvas that the game is played on.
 import browser
 import ../helm { Pointer }
+import ../opposition
+import ../pacing
 import ../paint/ink
 import ../paint/layout { Spot }
 import ../paint/motion
@@ -11,8 +13,8 @@ import ../watch
 import ../words/advice
 
 fn activity() -> Activity {
-  if session.under_way is some(move) { return :rowing(move, session.fraction_rowed()) }
-  if session.awaits_rival and session.pondered is some(move) { return :pondering(move) }
+  if session.under_way is some(move) { return :rowing(move, pacing.fraction_rowed()) }
+  if session.awaits_rival and opposition.pondered is some(move) { return :pondering(move) }
   if not session.awaits_player { return :idle }
   if helm.boat is some(boat) { :aiming(boat, helm.proposal) } else { :choosing }
 }
@@ -24,7 +26,7 @@ fn animate(canvas: HTMLCanvasElement) {
     pen = ink.fitted_pen(canvas) else return
     shown = Signals { danger: watch.danger, counsel: helm.counsel }
     scene.paint(pen, session.game, activity(), shown, if is_calm { 0.0 } else { now / 1000.0 })
-    if session.being_hauled is some(sea) { motion.paint_haul(pen, sea, session.fraction_hauled()) }
+    if session.being_hauled is some(sea) { motion.paint_haul(pen, sea, pacing.fraction_hauled()) }
   }
 }
 
