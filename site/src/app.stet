@@ -11,6 +11,7 @@ import ./views/atlas { Atlas }
 import ./views/chart { Chart }
 import ./views/controls { Controls }
 import ./views/gazette { Gazette }
+import ./views/guidance { Guidance }
 import ./views/new_game { NewGame }
 import ./views/rules
 import ./views/scoreboard { Scoreboard }
@@ -98,7 +99,7 @@ view Playing() {
     <Scoreboard/>
     <div class="sea">
       <Chart/>
-      <p class="guidance" role="status">{helm.guidance()}</p>
+      <Guidance/>
     </div>
     <Admiralty/>
     <Gazette/>

@@ -4,7 +4,7 @@ import ./rules/grid { Point, point_at }
 import ./rules/rival
 import ./saving
 import ./session
-import ./words/advice
+import ./words/prompts { Prompt }
 
 // A mouse or a finger, with its place in the window and the point of the chart that's under it.
 pub data Pointer { id: Int, x: F64, y: F64, point: Point? }
@@ -19,7 +19,7 @@ var aim: Point? = none
 var pressed: Pointer? = none
 
 // Why the last press did nothing.
-var complaint: Text? = none
+pub var complaint: Prompt? = none
 
 // The Admiral's move in this position, once it's been asked for.
 pub var counsel: Move? = none
@@ -40,17 +40,6 @@ pub live preview = if @proposal is some(move) and session.game.refusal(move) is 
   session.game.sea.after(session.game.to_move(), move)
 } else {
   session.game.sea
-}
-
-pub fn guidance() -> Text {
-  mover = session.opponent.short_name(session.game.to_move())
-  if session.game.is_over() { return "The last nets are in. Send for the cartographer!" }
-  if session.under_way is some(move) { return "The {mover} rows to {move.to.name()}." }
-  if session.awaits_rival { return "The {mover} is searching for a wedge…" }
-  if @proposal is some(move) { return advice.about(session.game, session.opponent, move) }
-  if @complaint is some(why) { return why }
-  if @boat is some(chosen) { return "Row boat {chosen + 1} to any gold mark." }
-  "Your move, {mover}. Pick a boat, or drag one."
 }
 
 pub fn select(chosen: Boat) {
@@ -106,7 +95,7 @@ fn forget() {
 pub fn confirm() {
   move = @proposal else return
   if session.game.refusal(move) is not none {
-    @complaint = advice.about(session.game, session.opponent, move)
+    @complaint = :about(move)
     return
   }
 
@@ -127,20 +116,11 @@ pub fn press(pointer: Pointer) {
   if @fleet.boats.find(at) is some(index) {
     select(index)
   } else if @boat is none {
-    @complaint = why_not_a_boat(at)
+    @complaint = :not_a_boat(at)
     return
   }
 
   (@pressed, @aim) = (pointer, at)
-}
-
-fn why_not_a_boat(point: Point) -> Text {
-  if point == @fleet.buoy {
-    return "The buoy is your capital, and it’s anchored. Pick a boat."
-  }
-
-  color = if session.game.to_move() == :west { "red" } else { "blue" }
-  "First pick one of your three {color} boats."
 }
 
 // A finger may roll onto the next point as it taps, and still means the one that it pressed.
