@@ -1,5 +1,6 @@
 import json
 import widgets/shortcuts
+import ./admiral
 import ./commands
 import ./helm
 import ./opposition
@@ -59,8 +60,8 @@ claim never uses Voyage.with_move except [session.play]
 
 // Only `with_consultation` adds to the record, and only asking the Admiral uses it.
 claim never uses Voyage.with_consultation except [session.record_consultation]
-claim never uses session.record_consultation except [helm.ask_admiral]
-claim never uses helm.ask_admiral except [commands.run]
+claim never uses session.record_consultation except [admiral.ask]
+claim never uses admiral.ask except [commands.run]
 
 view Page() {
   var listener = shortcuts.Listener()

@@ -1,5 +1,6 @@
 // The things that can be done from anywhere on the page, by a button or by a key.
 import widgets/shortcuts { Command }
+import ./admiral
 import ./helm
 import ./rules/fleet { Boat }
 import ./session
@@ -30,7 +31,7 @@ pub fn run(order: Order) {
     }
     :lookout => watch.toggle()
     :counsel => {
-      helm.ask_admiral()
+      admiral.ask()
 
       // Enter then rows, and doesn't press the button again.
       if session.awaits_player { Window.focus("chart") }

@@ -1,8 +1,7 @@
 // The move that a player is putting together: which boat, and where to.
+import ./admiral
 import ./rules/fleet { Boat, Move }
 import ./rules/grid { Point, point_at }
-import ./rules/rival
-import ./saving
 import ./session
 import ./words/prompts { Prompt }
 
@@ -20,9 +19,6 @@ var pressed: Pointer? = none
 
 // Why the last press did nothing.
 pub var complaint: Prompt? = none
-
-// The Admiral's move in this position, once it's been asked for.
-pub var counsel: Move? = none
 
 live fleet = session.game.sea.fleet(session.game.to_move())
 
@@ -52,43 +48,16 @@ pub fn let_go() {
   (@boat, @aim, @pressed, @complaint) = (none, none, none, none)
 }
 
-// Picks the boat that the Admiral would row, and aims it.
-pub fn ask_admiral() {
-  claim never uses session.play
-  claim never uses Storage.set except [session.record_consultation]
-  claim before rival.counsel(_) { session.record_consultation returned true }
-
-  // Whatever it saves has the sea, the opponent and the moves of the game that the page has open.
-  claim before saving.save(next) {
-    any session.voyage returned open {
-      next.sea == open.sea and next.opponent == open.opponent and next.moves == open.moves
-    }
-  }
-
-  if not session.awaits_player or not session.record_consultation() { return }
-  move = rival.counsel(session.game)
-  select(move.boat)
-  (@counsel, @aim) = (move, move.to)
+// Aims the boat that's picked, or stops aiming it.
+pub fn aim_at(point: Point?) {
+  if @boat is not none { @aim = point }
 }
 
-// A boat that was chosen or counseled in one position means nothing in the next.
+// A boat that was picked in one position means nothing in the next.
 task forget_choice {
   restart on session.voyage.without_record()
 
-  forget()
-}
-
-// Launching the same sea in round 1 wipes the record and leaves the position. The new game mustn't
-// keep help that its atlas wouldn't own up to.
-task withdraw_counsel {
-  run while @counsel is not none and not session.voyage.has_mover_consulted()
-
-  forget()
-}
-
-fn forget() {
   let_go()
-  @counsel = none
 }
 
 // Rows to where the player is aiming, or says why not.
@@ -134,8 +103,7 @@ fn is_ignored(id: Int) -> Bool { @pressed is some(down) and down.id != id }
 
 // The pointer has moved, from the same point or another.
 pub fn hover(pointer: Pointer, from: Point?) {
-  // A hand that rests on the mouse mustn't knock the aim off the counsel.
-  if @counsel is not none and @pressed is none and pointer.point == from { return }
+  if @pressed is none and admiral.holds_aim(from, pointer.point) { return }
   if @boat is not none and not is_ignored(pointer.id) { @aim = point_meant(pointer) }
 }
 
@@ -146,10 +114,9 @@ pub fn release(pointer: Pointer) {
   confirm()
 }
 
-// The pointer has left, or the browser has taken it over. The boat stays chosen, and if it's the
-// counseled one it's aimed there again, unless that would hide why a move was refused.
+// The pointer has left, or the browser has taken it over. The boat stays picked.
 pub fn abandon(id: Int) {
   if is_ignored(id) { return }
   (@pressed, @aim) = (none, none)
-  if @counsel is some(move) and @boat == move.boat and @complaint is none { @aim = move.to }
+  admiral.retake_aim()
 }

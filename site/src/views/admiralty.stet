@@ -1,7 +1,7 @@
 // The help that a player can call on during a game.
 import icons { Icon }
+import ../admiral
 import ../commands
-import ../helm
 import ../session
 import ../watch
 import ../words/advice
@@ -17,7 +17,7 @@ pub view Admiralty() {
       </button>
     </div>
     <p class="counsel" role="status">
-      if helm.counsel is some(move) { <b>{advice.counsel(move)}</b> }
+      if admiral.counsel is some(move) { <b>{advice.counsel(move)}</b> }
     </p>
     <p class="lookout" class.posted={watch.is_posted} role="status">
       if watch.is_reporting {

@@ -1,5 +1,6 @@
 // The canvas that the game is played on.
 import browser
+import ../admiral
 import ../helm { Pointer }
 import ../opposition
 import ../pacing
@@ -24,7 +25,7 @@ fn animate(canvas: HTMLCanvasElement) {
     now = await Window.next_frame()
     is_calm = Window.matches_media("(prefers-reduced-motion: reduce)")
     pen = ink.fitted_pen(canvas) else return
-    shown = Signals { danger: watch.danger, counsel: helm.counsel }
+    shown = Signals { danger: watch.danger, counsel: admiral.counsel }
     scene.paint(pen, session.game, activity(), shown, if is_calm { 0.0 } else { now / 1000.0 })
     if session.being_hauled is some(sea) { motion.paint_haul(pen, sea, pacing.fraction_hauled()) }
   }
