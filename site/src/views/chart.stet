@@ -1,14 +1,13 @@
 // The canvas that the game is played on.
 import browser
 import ../admiral
-import ../helm { Pointer }
+import ../helm
 import ../opposition
 import ../pacing
 import ../paint/ink
-import ../paint/layout { Spot }
 import ../paint/motion
 import ../paint/scene { Activity, Signals }
-import ../rules/grid { Point }
+import ../pointer
 import ../session
 import ../watch
 import ../words/advice
@@ -31,19 +30,6 @@ fn animate(canvas: HTMLCanvasElement) {
   }
 }
 
-// The point that's under this place in the window, with the chart where the event found it.
-fn point_under(event: PointerEvent, x: F64, y: F64) -> Point? {
-  Spot {
-    x: (x - event.client_x + event.x) * layout.width / event.width,
-    y: (y - event.client_y + event.y) * layout.height / event.height,
-  }.point()
-}
-
-fn pointer_of(event: PointerEvent) -> Pointer {
-  (x, y) = (event.client_x, event.client_y)
-  Pointer { id: event.id, x, y, point: point_under(event, x, y) }
-}
-
 // Only the arrows repeat. Any other key may be held over from a button or a dialog that has since
 // given the chart the focus.
 fn steer(event: KeyEvent) {
@@ -62,20 +48,8 @@ fn steer(event: KeyEvent) {
 }
 
 pub view Chart() {
-  // This is a place in the window and not a point, since the chart may move under a resting mouse.
-  var last_seen: (F64, F64)? = none
-
-  fn follow(event: PointerEvent) {
-    // A browser that can't tell where the pointer was says that it hasn't moved.
-    (x, y) = @last_seen else (event.client_x - event.dx, event.client_y - event.dy)
-    @last_seen = (event.client_x, event.client_y)
-    helm.hover(pointer_of(event), point_under(event, x, y))
-  }
-
-  fn lose_sight(event: PointerEvent) {
-    @last_seen = none
-    helm.abandon(event.id)
-  }
+  // The mouse may have gone anywhere while the atlas was in the chart's place.
+  task start_afresh { pointer.forget_place() }
 
   <canvas
     id="chart"
@@ -85,11 +59,11 @@ pub view Chart() {
     aria-describedby="positions"
     on.keydown={steer(event)}
     on.mount={await animate(element)}
-    on.pointerdown={if event.button == 0 { helm.press(pointer_of(event)) }}
-    on.pointermove={follow(event)}
-    on.pointerup={helm.release(pointer_of(event))}
-    on.pointercancel={lose_sight(event)}
-    on.pointerleave={lose_sight(event)}
+    on.pointerdown={pointer.press(event)}
+    on.pointermove={pointer.follow(event)}
+    on.pointerup={pointer.release(event)}
+    on.pointercancel={pointer.abandon(event)}
+    on.pointerleave={pointer.abandon(event)}
   ></canvas>
   <p id="positions" class="sr-only">{advice.positions(session.game.sea, session.opponent)}</p>
 }
