@@ -1,11 +1,11 @@
 import ./rules/endgames { hopeless_game, long_game }
-import ./rules/helpers { move_named }
+import ./rules/helpers { move_named, moves_named }
 import ./rules/moves { legal_moves }
 import ./rules/survey { SeaNumber }
 import ./words/nations { Opponent }
 
 fn voyage_of(sea: SeaNumber, opponent: Opponent, moves: Str) -> Voyage {
-  Voyage { sea, opponent, moves: moves.words().list().map(name => move_named(name)) }
+  Voyage { sea, opponent, moves: moves_named(moves) }
 }
 
 fn finding_of(voyage: Voyage) -> Finding? {

@@ -1,6 +1,7 @@
 // What a person does with the page, for its tests.
 import json
 import test_tabs { BrowserTab, TestColor, css, open_blank_tab, wait }
+import ./rules/helpers { moves_named, name_of }
 import ./voyage { Voyage }
 
 pub fn chart() -> Text { css("#chart") }
@@ -27,12 +28,11 @@ pub fn open_game() -> BrowserTab {
   tab
 }
 
-// A game in the text that the page saved before it kept a record of asking. Each move is a boat's
-// number and where it goes, as in "1E2".
+// A game in the text that the page saved before it kept a record of asking. It's written by
+// hand, so that it stays the same whatever the page saves now.
 pub fn save_of(opponent: Str, moves: Str, sea: Int = 1) -> Text {
-  saved = moves.words().list().map(move => {
-    y = (move[2..].to_int() else panic("no such row")) - 1
-    "\{\"boat\": {Int(move[0]) - 49}, \"to\": \{\"x\": {Int(move[1]) - 65}, \"y\": {y}}}"
+  saved = moves_named(moves).map(move => {
+    "\{\"boat\": {move.boat}, \"to\": \{\"x\": {move.to.x}, \"y\": {move.to.y}}}"
   })
 
   "\{\"sea\": {sea}, \"opponent\": \"{opponent}\", \"moves\": [{saved.join(", ")}]}"
@@ -61,8 +61,7 @@ pub fn saved_game(tab: BrowserTab) -> Voyage {
 
 // The last move that's saved, as in "1E2".
 pub fn last_move(tab: BrowserTab) -> Text {
-  move = saved_game(tab).moves.last() else return ""
-  "{move.boat + 1}{move.to.name()}"
+  name_of(saved_game(tab).moves.last() else return "")
 }
 
 // The saved record of asking the Admiral, as in "west 11, east 11".

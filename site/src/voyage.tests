@@ -1,10 +1,9 @@
 import json
 import ./rules/endgames { long_game }
-import ./rules/helpers { at, move_named }
+import ./rules/helpers { move_named, moves_named }
 
 fn opening(opponent: Opponent, count: Int) -> Voyage {
-  moves = [Move { boat: 0, to: at("E2") }, Move { boat: 1, to: at("L6") }]
-  Voyage { sea: 1, opponent, moves: moves[..count] }
+  Voyage { sea: 1, opponent, moves: moves_named("1E2 2L6")[..count] }
 }
 
 test "taking back undoes one person's move, with any reply from a rival" {
@@ -13,13 +12,12 @@ test "taking back undoes one person's move, with any reply from a rival" {
 }
 
 test "a saved move that's refused doesn't block the next one" {
-  tampered = Voyage { ..opening(:duchy, 0), moves: [Move { boat: 0, to: at("M1") }] }
-  expect tampered.with_move(Move { boat: 0, to: at("E2") }) == opening(:duchy, 1)
+  tampered = Voyage { ..opening(:duchy, 0), moves: moves_named("1M1") }
+  expect tampered.with_move(move_named("1E2")) == opening(:duchy, 1)
 }
 
 fn long_voyage(count: Int) -> Voyage {
-  moves = long_game(count).words().list().map(name => move_named(name))
-  Voyage { sea: 77, opponent: :kingdom, moves }
+  Voyage { sea: 77, opponent: :kingdom, moves: moves_named(long_game(count)) }
 }
 
 test "asking records the mover's round once, and nothing when the game is over" {

@@ -1,29 +1,27 @@
-import ./helpers { at }
-
-fn row(boat: fleet.Boat, to: Str) -> Move { Move { boat, to: at(to) } }
+import ./helpers { at, move_named, moves_named }
 
 // The west's boats start at C4, A6 and C8, and its buoy is at D6.
 test "a boat rows up to four leagues, to a point that's free" {
   var game = Game(1)
-  expect game.play(row(0, "G5")) fails Refusal.too_far
-  expect game.play(row(0, each("C4", "D6", "A6"))) fails Refusal.occupied
-  game.play(row(0, "G4"))
+  expect game.play(move_named("1G5")) fails Refusal.too_far
+  expect game.play(move_named(each("1C4", "1D6", "1A6"))) fails Refusal.occupied
+  game.play(move_named("1G4"))
   expect game.sea.west.boats[0] == at("G4") and game.to_move() == :east
 }
 
 test "a move that the rope won't stretch to is allowed once the rope has grown" {
-  var game = Game.replay(1, [row(0, "G4"), row(1, "L6")])
+  var game = Game.replay(1, moves_named("1G4 2L6"))
   expect game.rope() == 17
 
   // With boats at H3, A6 and C8, the rope takes 7.62 + 7.07 + 2.83 = 17.52 leagues.
-  expect game.play(row(0, "H3")) fails Refusal.rope_too_short
-  game.play(row(0, "G3"))
-  game.play(row(1, "M6"))
-  game.play(row(0, "H3"))
+  expect game.play(move_named("1H3")) fails Refusal.rope_too_short
+  game.play(move_named("1G3"))
+  game.play(move_named("2M6"))
+  game.play(move_named("1H3"))
 }
 
 test "a replay stops at the first move that's refused" {
-  expect Game.replay(1, [row(0, "G4"), row(0, "A1"), row(1, "L6")]).turns.size == 1
+  expect Game.replay(1, moves_named("1G4 1A1 2L6")).turns.size == 1
 }
 
 test "any game lasts twelve rounds, and the score is the sum of its hauls" (
@@ -48,5 +46,5 @@ test "any game lasts twelve rounds, and the score is the sum of its hauls" (
 
   expect game.is_over() and game.round() == 12 and game.rope() == 27
   expect (game.score(:west), game.score(:east)) == (west, east)
-  expect game.play(row(0, "A1")) fails Refusal.game_over
+  expect game.play(move_named("1A1")) fails Refusal.game_over
 }

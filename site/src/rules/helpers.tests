@@ -1,11 +1,12 @@
 import ./fleet { Boat, Fleet, Move }
 import ./game { Game }
-import ./grid { Point, all_points }
+import ./grid { Column, Point, Row }
 import ./sea { Ground, Shoal }
 import ./survey { SeaNumber }
 
+// The point with a name such as "C4", read apart from the code that prints names.
 pub fn at(name: Str) -> Point {
-  all_points().first_where(point => point.name() == name) else panic("no such point")
+  Point { x: Column(name[0] - 'A'), y: Row((name[1..].to_int() else panic("no such row")) - 1) }
 }
 
 pub fn fleet_at(buoy: Str, first: Str, second: Str, third: Str) -> Fleet {
@@ -17,9 +18,13 @@ pub fn ground_at(name: Str, shoal: Shoal = 1) -> Ground { Ground { at: at(name),
 // A boat's number and where it goes, as in "1E2".
 pub fn move_named(name: Str) -> Move { Move { boat: Boat(name[0] - '1'), to: at(name[1..]) } }
 
+pub fn moves_named(names: Str) -> List<Move> { names.words().list().map(name => move_named(name)) }
+
+pub fn name_of(move: Move) -> Text { "{move.boat + 1}{move.to.name()}" }
+
 pub fn game_after(sea: SeaNumber, moves: Str) -> Game {
   var game = Game(sea)
-  for name in moves.words() { game.play(move_named(name)) }
+  for move in moves_named(moves) { game.play(move) }
 
   game
 }

@@ -1,5 +1,5 @@
 import ./endgames
-import ./helpers { at, fleet_at, game_after, ground_at, move_named }
+import ./helpers { at, fleet_at, game_after, ground_at, move_named, name_of }
 import ./sea { Ground }
 import ./survey { SeaNumber }
 
@@ -83,9 +83,7 @@ test "each rival beats the one below it over three seas, and contests its ground
   expect stronger.plans(games[0]).is_empty()
 }
 
-fn record_of(game: Game) -> Text {
-  game.turns.map(turn => "{turn.move.boat + 1}{turn.move.to.name()}").join(" ")
-}
+fn record_of(game: Game) -> Text { game.turns.map(turn => name_of(turn.move)).join(" ") }
 
 // These come from a separate model of the rivals, which shares no code with them. They fix each
 // rival's spite, sloth and horizon, which the claims take as given.
