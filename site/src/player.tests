@@ -1,6 +1,7 @@
 // What a person does with the page, for its tests.
 import json
-import test_tabs { BrowserTab, TestColor, css, open_blank_tab, wait }
+import test_tabs { BrowserTab, TestColor, becomes_true, css, open_blank_tab, wait }
+import ./rules/endgames { long_game }
 import ./rules/helpers { moves_named, name_of }
 import ./voyage { Voyage }
 
@@ -44,6 +45,15 @@ pub fn open_saved(opponent: Str, moves: Str, sea: Int = 1) -> BrowserTab {
   tab
 }
 
+// The first so many moves of the long game.
+pub fn long_save(count: Int, against: Str = "principality") -> Text {
+  save_of(against, long_game(count), sea: 77)
+}
+
+pub fn open_long_game(count: Int, against: Str = "principality") -> BrowserTab {
+  open_saved(against, long_game(count), sea: 77)
+}
+
 // A saved game on a touch screen.
 pub fn open_on_phone(opponent: Str, moves: Str, sea: Int, width: Int) -> BrowserTab {
   tab = open_blank_tab()
@@ -60,9 +70,7 @@ pub fn saved_game(tab: BrowserTab) -> Voyage {
 }
 
 // The last move that's saved, as in "1E2".
-pub fn last_move(tab: BrowserTab) -> Text {
-  name_of(saved_game(tab).moves.last() else return "")
-}
+pub fn last_move(tab: BrowserTab) -> Text { name_of(saved_game(tab).moves.last() else return "") }
 
 // The saved record of asking the Admiral, as in "west 11, east 11".
 pub fn saved_record(tab: BrowserTab) -> Text {
@@ -111,6 +119,22 @@ pub fn row(tab: BrowserTab, from: Str, to: Str) {
   point_to(tab, to)
   tab.pointer_up()
   wait(1s)
+}
+
+// Rows the Admiral's counsel so many times, and waits for each reply and haul.
+pub fn heed(tab: BrowserTab, turns: Int) {
+  for _ in 0..turns {
+    tab.press("h")
+    expect counsel(tab) != ""
+    tab.press("enter")
+    wait(4500ms)
+  }
+}
+
+// Holds an inquiry, and waits for its finding.
+pub fn hold_inquiry(tab: BrowserTab) {
+  tab.click("Hold an inquiry")
+  expect becomes_true(10s, () => tab.count(css("progress")) == 0)
 }
 
 pub fn guidance(tab: BrowserTab) -> Text { tab.texts(css(".guidance")).join("") }

@@ -1,6 +1,5 @@
 import test_tabs { css }
-import ./player { chart, click_on, guidance, has_save, open_saved, pixel, point_to, save_of }
-import ./rules/endgames { long_game }
+import ./player { chart, click_on, guidance, has_save, long_save, open_long_game, pixel, point_to }
 
 with test_tabs
 
@@ -8,7 +7,7 @@ const unpicked = "Your move, Republic. Pick a boat, or drag one."
 
 test "a click on the chart's frame lets the boat go, and so does Escape during a drag" {
   set_time_limit(2m)
-  tab = open_saved("principality", long_game(20), sea: 77)
+  tab = open_long_game(20)
   click_on(tab, "H9")
   expect guidance(tab) == "Row boat 3 to any gold mark."
   tab.point_at(chart(), 150.0, 10.0)
@@ -23,22 +22,22 @@ test "a click on the chart's frame lets the boat go, and so does Escape during a
   tab.press("escape")
   tab.pointer_up()
   expect guidance(tab) == unpicked
-  expect has_save(tab, save_of("principality", long_game(20), sea: 77), "")
+  expect has_save(tab, long_save(20), "")
 }
 
 test "a friend who clicks a red boat is told to pick a blue one" {
-  tab = open_saved("kingdom", long_game(21), sea: 77)
+  tab = open_long_game(21, against: "kingdom")
   click_on(tab, "K3")
   expect guidance(tab) == "First pick one of your three blue boats."
 }
 
 test "a chart that's back from the atlas has forgotten where it last saw the mouse" {
   set_time_limit(2m)
-  tab = open_saved("kingdom", long_game(20), sea: 77)
+  tab = open_long_game(20, against: "kingdom")
   box = tab.bounding_box(chart())
   (x, y) = pixel(tab, chart(), "G7")
   point_to(tab, "B2")
-  tab.store(:local, "voyage", save_of("kingdom", long_game(24), sea: 77))
+  tab.store(:local, "voyage", long_save(24, against: "kingdom"))
   tab.point_at(css("body"), box.x + x, box.y + y)
   tab.press("u")
   tab.press("h")

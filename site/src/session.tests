@@ -2,10 +2,10 @@ import json
 import test_tabs { BrowserTab, css, open_tab, role, wait }
 import ./commands
 import ./player {
-  click_on, counsel, figures, guidance, has_save, lookout, open_first_visit, open_game, open_saved,
-  row, save_of, saved_game, saved_record, start_game,
+  click_on, counsel, figures, guidance, has_save, long_save, lookout, open_first_visit, open_game,
+  open_long_game, open_saved, row, save_of, saved_game, saved_record, start_game,
 }
-import ./rules/endgames { long_game }
+import ./rules/endgames
 
 with test_tabs
 
@@ -225,13 +225,13 @@ test "asking that couldn't be saved still gets counsel, and is saved with the ne
 
 test "the page says that it couldn't save asking, and a reload forgets it" {
   set_time_limit(2m)
-  tab = open_saved("principality", long_game(20), sea: 77)
+  tab = open_long_game(20)
   tab.set_storage_full(true)
   tab.press("h")
   expect counsel(tab) == "The Admiral counsels boat 3 to H10."
   expect tab.is_visible("Your changes couldn't be saved on this device.")
   tab.reload()
-  expect has_save(tab, save_of("principality", long_game(20), sea: 77), "")
+  expect has_save(tab, long_save(20), "")
 }
 
 test "a tab catches up however it came by its game, even with one that it has shown before" {

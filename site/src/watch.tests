@@ -1,8 +1,7 @@
 import test_tabs { role, wait }
 import ./player {
-  click_on, guidance, lookout, open_first_visit, open_saved, point_to, save_of, start_game,
+  click_on, guidance, long_save, lookout, open_first_visit, open_long_game, point_to, start_game,
 }
-import ./rules/endgames { long_game }
 
 with test_tabs
 
@@ -12,7 +11,7 @@ const four_in_danger = "In danger: E5, E7, F8, G2. {wedge_at_e9}"
 
 test "the lookout follows the aim, and stays on over a reload and a new game" {
   set_time_limit(2m)
-  tab = open_saved("principality", long_game(20), sea: 77)
+  tab = open_long_game(20)
   expect lookout(tab) == "" and tab.attribute("Lookout", "aria-pressed") == "false"
   tab.press("l")
   expect lookout(tab) == four_in_danger and tab.texts(role(:status)).has(four_in_danger)
@@ -26,7 +25,7 @@ test "the lookout follows the aim, and stays on over a reload and a new game" {
 
   tab.reload()
   expect lookout(tab) == four_in_danger
-  expect tab.stored(:local, "voyage") == save_of("principality", long_game(20), sea: 77)
+  expect tab.stored(:local, "voyage") == long_save(20)
   start_game(tab, "Principality of Pedalo", "1")
   expect lookout(tab) == all_clear
 
@@ -38,7 +37,7 @@ test "the lookout follows the aim, and stays on over a reload and a new game" {
 
 test "a friend has the lookout too, which goes by the next round's shoals and rope" {
   set_time_limit(2m)
-  tab = open_saved("kingdom", long_game(21), sea: 77)
+  tab = open_long_game(21, against: "kingdom")
   tab.click("Lookout")
   expect lookout(tab) == "In danger: F3, K5. The Republic could row boat 1 to K5, and spoil 3 fish."
   click_on(tab, "M4")
@@ -46,7 +45,7 @@ test "a friend has the lookout too, which goes by the next round's shoals and ro
   expect lookout(tab)
     == "In danger: F3, J3, K5, L3. The Republic could row boat 2 to C3, and spoil 4 fish."
 
-  tab.store(:local, "voyage", save_of("kingdom", long_game(23), sea: 77))
+  tab.store(:local, "voyage", long_save(23, against: "kingdom"))
   expect lookout(tab) == all_clear
   click_on(tab, "G10")
   point_to(tab, "D9")
@@ -55,7 +54,7 @@ test "a friend has the lookout too, which goes by the next round's shoals and ro
 
 test "the lookout is silent while a boat is under way or the rival thinks" {
   set_time_limit(2m)
-  tab = open_saved("principality", long_game(20), sea: 77)
+  tab = open_long_game(20)
   tab.press("l")
   click_on(tab, "H1")
   always(

@@ -1,5 +1,6 @@
 import test_tabs { BrowserTab, TestColor, css, wait }
-import ../player { chart, open_saved, pixel }
+import ../player { chart, open_long_game, open_saved, pixel }
+import ../rules/endgames { twelve_rounds }
 import ../rules/helpers { game_after }
 
 with test_tabs
@@ -34,12 +35,9 @@ fn fish_on_tag(tab: BrowserTab, map: Str, name: Str, paint: Str) -> Int {
   [3, 2, 1].first_where(count => has_tag(tab, map, name, count, paint)) else 0
 }
 
-const on_sea_77 =
-  "1E2 1I10 3E8 3I4 1E1 3I3 1F1 3I4 1E1 3I2 1F1 3G3 3F9 3G2 3G9 1G10 3H9 2M4 1H1 3E2"
-
 test "a ground under a boat is tagged with its fish, on a desktop and on a phone" {
   set_time_limit(2m)
-  tab = open_saved("principality", on_sea_77, sea: 77)
+  tab = open_long_game(20)
   (width, ratio) = each((1280, 2.0), (390, 3.0))
   tab.resize(width, 800, pixel_ratio: ratio)
   wait(1s)
@@ -72,10 +70,8 @@ fn check_tags(tab: BrowserTab, map: Str, sea: Sea) -> List<(Int, Text)> {
 
 test "every tag in an atlas has its ground's fish, in the holder's color or struck out" {
   set_time_limit(3m)
-  moves = "1E2 1I10 3F6 3H6 2A4 2M8 3I6 3F6 3J4 3E5 1G1 2M9 "
-    + "3I7 1G11 2A3 3G3 3G9 3E5 3J8 3D4 1I1 1E11 3I9 3G5"
-  game = game_after(1, moves)
-  tab = open_saved("duchy", moves)
+  game = game_after(1, twelve_rounds)
+  tab = open_saved("duchy", twelve_rounds)
   tab.resize(1280, 800, pixel_ratio: 3.0)
   tab.set_reduced_motion(true)
   tab.reload()

@@ -1,7 +1,8 @@
 import math { tau }
 import test_tabs { BrowserTab, TestColor, wait }
 import ../player {
-  chart, click_on, guidance, last_move, open_on_phone, open_saved, pixel, point_to, touch,
+  chart, click_on, guidance, last_move, open_long_game, open_on_phone, open_saved, pixel, point_to,
+  touch,
 }
 import ../rules/endgames { long_game }
 import ../rules/survey
@@ -39,7 +40,7 @@ fn has_zigzag_below(tab: BrowserTab, name: Str) -> Bool {
 
 test "the chart has a sign at each ground in danger, and the worst wedge as a zigzag" {
   set_time_limit(3m)
-  tab = open_saved("principality", long_game(20), sea: 77)
+  tab = open_long_game(20)
   (width, ratio) = each((1280, 2.0), (360, 3.0))
   tab.resize(width, 800, pixel_ratio: ratio)
   expect signed(tab) == "" and not has_zigzag_below(tab, "E8")
@@ -62,7 +63,7 @@ test "the chart has a sign at each ground in danger, and the worst wedge as a zi
 
 test "a friend's dangers are marked, with the wedge on red's fleet" {
   set_time_limit(2m)
-  tab = open_saved("kingdom", long_game(21), sea: 77)
+  tab = open_long_game(21, against: "kingdom")
   tab.resize(1280, 800, pixel_ratio: 2.0)
   tab.press("l")
   click_on(tab, "M4")
@@ -81,7 +82,7 @@ fn has_star(tab: BrowserTab, name: Str) -> Bool {
 
 test "the counseled point has a star until the position changes, wherever the pointer goes" {
   set_time_limit(3m)
-  tab = open_saved("principality", long_game(20), sea: 77)
+  tab = open_long_game(20)
   (width, ratio) = each((1280, 2.0), (360, 3.0))
   tab.resize(width, 800, pixel_ratio: ratio)
   expect not has_star(tab, "H10")
@@ -110,7 +111,7 @@ fn inside_star(tab: BrowserTab) -> List<TestColor> {
 
 test "the star is solid while its boat is aimed at it, and otherwise shows the gold mark" {
   set_time_limit(2m)
-  tab = open_saved("principality", long_game(20), sea: 77)
+  tab = open_long_game(20)
   tab.resize(1280, 800, pixel_ratio: 2.0)
   gold = TestColor { r: 245, g: 189, b: 48, a: 255 }
   tab.press("h")

@@ -19,6 +19,13 @@ pub fn long_game(count: Int) -> Text {
   moves.words().list()[..count].join(" ")
 }
 
+// A game on sea 1, which is level with one round left to play.
+pub const eleven_rounds =
+  "1E2 1I10 3F6 3H6 2A4 2M8 3I6 3F6 3J4 3E5 1G1 2M9 " + "3I7 1G11 2A3 3G3 3G9 3E5 3J8 3D4 1I1 1E11"
+
+// The west goes on to win it, by 198 fish to 191.
+pub const twelve_rounds = "{eleven_rounds} 3I9 3G5"
+
 // The Empire wins this whole game on sea 27 by 182 fish to 173, and no counsel saves it.
 pub const hopeless_game = "3F10 3H2 1B4 1H7 1D3 2M7 2A5 1G7 1F3 1G8 1I5 1E7 "
   + "1I4 1E8 1J5 1D7 1J4 1D8 1J3 1E9 1K3 1C9 1J1 1D11"

@@ -2,10 +2,11 @@ import json
 import random
 import test_tabs { BrowserTab, css, role, wait }
 import ../player {
-  chart, click_on, counsel, guidance, has_save, last_move, open_first_visit, open_saved, pixel,
-  point_to, row, save_of, saved_game, saved_record, start_game, tap_on,
+  chart, click_on, counsel, guidance, has_save, last_move, long_save, open_first_visit,
+  open_long_game, open_saved, pixel, point_to, row, save_of, saved_game, saved_record, start_game,
+  tap_on,
 }
-import ../rules/endgames { long_game }
+import ../rules/endgames
 import ../rules/moves { legal_moves }
 import ../rules/survey { SeaNumber }
 import ../voyage { Voyage }
@@ -17,13 +18,13 @@ const to_h10 = "The Admiral counsels boat 3 to H10."
 
 test "counsel is named and previewed, and the player can row something else" {
   set_time_limit(2m)
-  tab = open_saved("principality", long_game(20), sea: 77)
+  tab = open_long_game(20)
   for _ in 0..2 {
     tab.press("h")
     expect counsel(tab) == to_h10 and tab.texts(role(:status)).has(to_h10)
     expect guidance(tab).starts_with("Row to H10:")
     wait(1s)
-    expect has_save(tab, save_of("principality", long_game(20), sea: 77), "west 11")
+    expect has_save(tab, long_save(20), "west 11")
   }
 
   row(tab, "H1", "K3")
@@ -64,7 +65,7 @@ test "counsel is the Empire's move, and not a lesser rival's" {
 
 test "the aim stays on the counsel under a resting pointer, and goes back when it leaves" {
   set_time_limit(2m)
-  tab = open_saved("principality", long_game(20), sea: 77)
+  tab = open_long_game(20)
   point_to(tab, "H8")
   tab.press("h")
   (x, y) = pixel(tab, chart(), "H8")
@@ -79,19 +80,19 @@ test "the aim stays on the counsel under a resting pointer, and goes back when i
 
 test "asking in the middle of a drag doesn't row when the drag ends" {
   set_time_limit(2m)
-  tab = open_saved("principality", long_game(20), sea: 77)
+  tab = open_long_game(20)
   point_to(tab, "H9")
   tab.pointer_down()
   point_to(tab, "G8")
   tab.press("h")
   tab.pointer_up()
   expect guidance(tab).starts_with("Row to H10:")
-  expect has_save(tab, save_of("principality", long_game(20), sea: 77), "west 11")
+  expect has_save(tab, long_save(20), "west 11")
 }
 
 test "after counsel, a refused click still says why, and a finger can row the counsel" {
   set_time_limit(2m)
-  tab = open_saved("principality", long_game(20), sea: 77)
+  tab = open_long_game(20)
   tab.press("h")
   click_on(tab, "A1")
   tab.hover("Rules")
@@ -112,7 +113,7 @@ test "the page's rules have the lookout, counsel and the inquiry, and both keys"
 
 test "on a phone the Admiralty fits, and never moves the chart" {
   set_time_limit(2m)
-  tab = open_saved("principality", long_game(20), sea: 77)
+  tab = open_long_game(20)
   tab.resize(each(320, 360), 900)
   before = tab.bounding_box(chart())
   tab.click("Lookout")
@@ -125,9 +126,9 @@ test "on a phone the Admiralty fits, and never moves the chart" {
 
 test "counsel goes when another tab changes the game" {
   set_time_limit(2m)
-  tab = open_saved("principality", long_game(20), sea: 77)
+  tab = open_long_game(20)
   tab.press("h")
-  tab.store(:local, "voyage", save_of("principality", long_game(18), sea: 77))
+  tab.store(:local, "voyage", long_save(18))
   expect counsel(tab) == "" and guidance(tab) == "Your move, Republic. Pick a boat, or drag one."
 }
 
@@ -159,13 +160,13 @@ test "launching the same sea in round 1 wipes the record, and takes the counsel 
 test "holding Enter on the button only shows the counsel, and a fresh press rows it" {
   set_time_limit(2m)
   (count, point, record) = each((20, "H10", "west 11"), (22, "I10", "west 12"))
-  tab = open_saved("principality", long_game(count), sea: 77)
+  tab = open_long_game(count)
   tab.focus("Ask the Admiral")
   tab.key_down("enter")
   for _ in 0..5 { tab.key_repeat("enter") }
   tab.key_up("enter")
   expect guidance(tab).starts_with("Row to {point}:")
-  expect has_save(tab, save_of("principality", long_game(count), sea: 77), record)
+  expect has_save(tab, long_save(count), record)
   tab.press("enter")
   expect last_move(tab) == "3{point}"
 }
@@ -214,7 +215,7 @@ fn middle_of(tab: BrowserTab, target: Str) -> (F64, F64) {
 
 test "a mouse that rested through a reload takes over only by moving on or clicking" {
   set_time_limit(2m)
-  tab = open_saved("principality", long_game(20), sea: 77)
+  tab = open_long_game(20)
   point_to(tab, "G7")
   tab.reload()
   tab.press("h")
@@ -242,14 +243,14 @@ test "a mouse that Launch has left over the chart doesn't knock the aim off the 
 
 test "after a refused click, leaving the chart shows the refusal, until the player asks again" {
   set_time_limit(2m)
-  tab = open_saved("principality", long_game(20), sea: 77)
+  tab = open_long_game(20)
   tab.press("h")
   click_on(tab, "A1")
   point_to(tab, "G8")
   tab.hover("Rules")
   tab.press("enter")
   expect guidance(tab) == "A1 is too far. A boat rows 4 leagues at most."
-  expect has_save(tab, save_of("principality", long_game(20), sea: 77), "west 11")
+  expect has_save(tab, long_save(20), "west 11")
   tab.press("h")
   tab.press("enter")
   expect last_move(tab) == "3H10"
@@ -261,11 +262,11 @@ type Arrival = moved | reloaded | dialog_closed | atlas_closed | scrolled | resi
 test "however the mouse came to rest, counsel keeps the aim until it moves to another point" {
   set_time_limit(3m)
   arrival = Arrival.all[each(0..Arrival.all.size)]
-  tab = open_saved("kingdom", long_game(20), sea: 77)
+  tab = open_long_game(20, against: "kingdom")
   tab.resize(1280, if arrival == :scrolled { 400 } else { 800 })
   (x, y) = middle_of(tab, chart())
   if arrival == :atlas_closed {
-    tab.store(:local, "voyage", save_of("kingdom", long_game(24), sea: 77))
+    tab.store(:local, "voyage", long_save(24, against: "kingdom"))
   }
 
   if arrival == :dialog_closed { tab.press("?") }
@@ -296,7 +297,7 @@ test "however the mouse came to rest, counsel keeps the aim until it moves to an
 
 test "a mouse that comes from off the chart takes over at the first point that it reaches" {
   set_time_limit(2m)
-  tab = open_saved("principality", long_game(20), sea: 77)
+  tab = open_long_game(20)
   point_to(tab, "G8")
   tab.click("Ask the Admiral")
   point_to(tab, "G8")

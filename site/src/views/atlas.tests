@@ -3,20 +3,16 @@
 import json
 import test_tabs { BrowserTab, TestColor, TestFile, becomes_true, css, wait }
 import ../player {
-  color_near, guidance, open_saved, owner, row, saved_game, verdict_and_admissions,
+  color_near, guidance, open_long_game, open_saved, owner, row, saved_game, verdict_and_admissions,
 }
-import ../rules/endgames { long_game }
+import ../rules/endgames { eleven_rounds, twelve_rounds }
 import ../rules/game { Round }
 import ../voyage { Consultation, Voyage }
 import ./png { Picture }
 
 with test_tabs
 
-// These were played on sea 1.
-const eleven_rounds =
-  "1E2 1I10 3F6 3H6 2A4 2M8 3I6 3F6 3J4 3E5 1G1 2M9 " + "3I7 1G11 2A3 3G3 3G9 3E5 3J8 3D4 1I1 1E11"
-
-fn open_atlas() -> BrowserTab { open_saved("duchy", "{eleven_rounds} 3I9 3G5") }
+fn open_atlas() -> BrowserTab { open_saved("duchy", twelve_rounds) }
 
 test "the last move brings the atlas, and taking it back returns to the game" {
   set_time_limit(2m)
@@ -35,7 +31,7 @@ test "the last move brings the atlas, and taking it back returns to the game" {
 
 test "the last nets come in before the atlas opens, and its subtitle names the sea" {
   set_time_limit(2m)
-  tab = open_saved("kingdom", long_game(23), sea: 77)
+  tab = open_long_game(23, against: "kingdom")
   row(tab, "G10", "D9")
   expect guidance(tab) == "The last nets are in. Send for the cartographer!"
   wait(2s)
@@ -91,7 +87,7 @@ test "the large map plays through the rounds, and then follows the slider" {
 
 test "with reduced motion, the large map goes straight to the last round" {
   set_time_limit(2m)
-  tab = open_saved("principality", long_game(24), sea: 77)
+  tab = open_long_game(24)
   tab.set_reduced_motion(true)
   tab.reload()
   wait(1s)
@@ -120,7 +116,7 @@ test "the table has each round's hauls, disputes and areas" {
 
 test "two clicks on a heading sort the table by that column, with the most first" {
   set_time_limit(2m)
-  tab = open_saved("principality", long_game(24), sea: 77)
+  tab = open_long_game(24)
   for _ in 0..2 { tab.click("Fish in dispute") }
   expect tab.texts(css(".ledger tbody td:first-child"))[..4] == ["12", "10", "11", "9"]
 }
@@ -219,7 +215,7 @@ test "the picture names the nation that won" {
 
 // The atlas of a game between friends, who asked the Admiral in these rounds.
 fn open_helped(red: [Round], blue: [Round]) -> BrowserTab {
-  tab = open_saved("kingdom", "{eleven_rounds} 3I9 3G5")
+  tab = open_saved("kingdom", twelve_rounds)
   consulted = red.map(round => Consultation { side: :west, round })
     + blue.map(round => Consultation { side: :east, round })
   tab.store(:local, "voyage", json.encode(Voyage { ..saved_game(tab), consulted }))

@@ -1,6 +1,7 @@
 import test_tabs { BrowserTab, css, wait }
 import ../player {
-  chart, figures, last_move, open_on_phone, open_saved, pixel, saved_game, tap_on, touch,
+  chart, figures, last_move, open_long_game, open_on_phone, open_saved, pixel, saved_game, tap_on,
+  touch,
 }
 import ../rules/endgames { long_game }
 
@@ -30,7 +31,7 @@ test "no aim moves the chart or cuts off a figure, in any window and however it'
   set_time_limit(3m)
   (width, height) =
     each((220, 900), (250, 900), (280, 900), (320, 900), (390, 900), (660, 360), (844, 390))
-  tab = open_saved("principality", long_game(14), sea: 77)
+  tab = open_long_game(14)
   tab.resize(width, height)
   tab.press("l")
   tab.press("1")

@@ -1,5 +1,7 @@
 import test_tabs { BrowserTab, becomes_true, css, role, wait }
-import ../player { counsel, has_save, open_saved, row, save_of }
+import ../player {
+  has_save, heed, hold_inquiry, long_save, open_long_game, open_saved, row, save_of,
+}
 import ../rules/endgames { hopeless_game, long_game }
 
 with test_tabs
@@ -11,19 +13,14 @@ const won_in_round_8 = "The war could still have been won in round 8. "
 
 fn finding(tab: BrowserTab) -> Text { tab.texts(css(".finding")).join("") }
 
-fn hold_inquiry(tab: BrowserTab) -> Text {
-  tab.click(hold)
-  expect becomes_true(10s, () => tab.count(css("progress")) == 0)
-  finding(tab)
-}
-
 test "an inquiry gives its round, move and score, and saves nothing" {
   set_time_limit(3m)
-  tab = open_saved("principality", long_game(24), sea: 77)
+  tab = open_long_game(24)
   keys = tab.stored_keys(:local)
-  expect hold_inquiry(tab) == won_in_round_8 and tab.texts(role(:status)).has(won_in_round_8)
+  hold_inquiry(tab)
+  expect finding(tab) == won_in_round_8 and tab.texts(role(:status)).has(won_in_round_8)
   expect tab.is_focused(css(".court"))
-  expect tab.stored(:local, "voyage") == save_of("principality", long_game(24), sea: 77)
+  expect tab.stored(:local, "voyage") == long_save(24)
   expect tab.stored_keys(:local) == keys
   tab.reload()
   expect finding(tab) == "" and tab.is_visible(hold)
@@ -32,7 +29,8 @@ test "an inquiry gives its round, move and score, and saves nothing" {
 test "a tie has an inquiry" {
   set_time_limit(3m)
   tab = open_saved("principality", "{endgames.on_sea_64} 3J1", sea: 64)
-  expect hold_inquiry(tab)
+  hold_inquiry(tab)
+  expect finding(tab)
     == "The war could still have been won in round 9. "
       + "Rowing boat 2 to C2, and heeding the Admiral after that, wins by 277 fish to 272."
 }
@@ -79,7 +77,7 @@ test "taking back stops an inquiry, and nothing appears then or in the next atla
 
 test "another tab's atlas gets nothing from an inquiry that's sitting or has finished" {
   set_time_limit(3m)
-  tab = open_saved("principality", long_game(24), sea: 77)
+  tab = open_long_game(24)
   tab.click(hold)
   wait(each(50ms, 2s))
   expect finding(tab) != ""
@@ -89,13 +87,10 @@ test "another tab's atlas gets nothing from an inquiry that's sitting or has fin
 }
 
 fn open_finding() -> BrowserTab {
-  tab = open_saved("principality", long_game(24), sea: 77)
-  expect hold_inquiry(tab) == won_in_round_8
+  tab = open_long_game(24)
+  hold_inquiry(tab)
+  expect finding(tab) == won_in_round_8
   tab
-}
-
-fn has_saved(tab: BrowserTab, moves: Str, record: Str = "") -> Bool {
-  has_save(tab, save_of("principality", moves, sea: 77), record)
 }
 
 test "returning warns first, and canceling keeps the atlas and its finding" {
@@ -108,7 +103,7 @@ test "returning warns first, and canceling keeps the atlas and its finding" {
     expect tab.is_focused("Cancel")
     tab.press(key)
     expect tab.count(css("dialog")) == 0 and finding(tab) == won_in_round_8
-    expect has_saved(tab, long_game(24))
+    expect has_save(tab, long_save(24), "")
   }
 }
 
@@ -117,18 +112,13 @@ test "a player who returns and follows counsel wins by the score that was promis
   tab = open_finding()
   tab.click("Return to round 8")
   tab.click("Return")
-  expect tab.is_visible("Round 8 of 12") and has_saved(tab, long_game(14))
+  expect tab.is_visible("Round 8 of 12") and has_save(tab, long_save(14), "")
   tab.reload()
   expect tab.is_visible("Round 8 of 12")
-  for _ in 8..=12 {
-    tab.press("h")
-    expect counsel(tab) != ""
-    tab.press("enter")
-    wait(4500ms)
-  }
-
+  heed(tab, 5)
   moves = "{long_game(14)} 3H9 1I11 1I3 1H11 3I10 1G10 1J3 1D9 3I11 3F1"
-  expect has_saved(tab, moves, record: "west 8, west 9, west 10, west 11, west 12")
+  record = "west 8, west 9, west 10, west 11, west 12"
+  expect has_save(tab, save_of("principality", moves, sea: 77), record)
   expect tab.texts(css(".verdict")) == ["The Republic of Rowboat prevails, by 184 fish to 183."]
   expect not tab.is_visible(hold)
 }
@@ -138,15 +128,10 @@ test "if another tab has changed the game, returning shows that game and drops n
   tab = open_finding()
   tab.click("Return to round 8")
   (count, is_heard) = each((22, false), (22, true), (2, false))
-  tab.store(
-    :local,
-    "voyage",
-    save_of("principality", long_game(count), sea: 77),
-    is_heard: is_heard,
-  )
+  tab.store(:local, "voyage", long_save(count), is_heard: is_heard)
   if not is_heard { tab.click("Return") }
   expect tab.count(css("dialog")) == 0 and tab.is_visible("Round {count / 2 + 1} of 12")
-  expect has_saved(tab, long_game(count))
+  expect has_save(tab, long_save(count), "")
 }
 
 test "the inquiry and its warning fit a phone" {

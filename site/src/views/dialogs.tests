@@ -1,7 +1,6 @@
 // What holds for every dialog, whichever button opens it.
-import test_tabs { BrowserTab, becomes_true, css }
-import ../player { open_saved }
-import ../rules/endgames { long_game }
+import test_tabs { BrowserTab, css }
+import ../player { hold_inquiry, open_long_game }
 
 with test_tabs
 
@@ -28,10 +27,10 @@ fn press_enter_throughout(tab: BrowserTab, opener: Str) {
 test "Enter never replaces a game until the player has gone to a control that says so" {
   set_time_limit(5m)
   count = each(1, 20, 24)
-  tab = open_saved(if count == 24 { "principality" } else { "kingdom" }, long_game(count), sea: 77)
+  tab = open_long_game(count, against: if count == 24 { "principality" } else { "kingdom" })
   if count == 24 {
-    tab.click("Hold an inquiry")
-    expect becomes_true(10s, () => tab.is_visible("Return to round 8"))
+    hold_inquiry(tab)
+    expect tab.is_visible("Return to round 8")
   }
 
   var openers = List<Text>()

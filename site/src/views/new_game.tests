@@ -1,6 +1,9 @@
 import test_tabs { BrowserTab, css, wait }
-import ../player { click_on, figures, has_save, open_first_visit, open_saved, save_of, saved_game }
-import ../rules/endgames { long_game }
+import ../player {
+  click_on, figures, has_save, long_save, open_first_visit, open_long_game, open_saved, save_of,
+  saved_game,
+}
+import ../rules/endgames
 
 with test_tabs
 
@@ -70,18 +73,18 @@ test "the dialog opens with the focus on the chosen opponent, by its button or i
 test "Enter again on New game keeps the game or its atlas, and the warning stays up" {
   set_time_limit(2m)
   (count, warning) = each((20, abandons), (24, replaces))
-  tab = open_saved("principality", long_game(count), sea: 77)
+  tab = open_long_game(count)
   if each(true, false) { tab.press_in("New game", "enter") } else { tab.press("n") }
   for _ in 0..2 {
     tab.press("enter")
     expect warnings(tab) == [warning]
-    expect has_save(tab, save_of("principality", long_game(count), sea: 77), "")
+    expect has_save(tab, long_save(count), "")
   }
 }
 
 test "under a warning Enter launches from the sea's number or Launch, and with none from anywhere" {
   set_time_limit(2m)
-  tab = open_saved("principality", long_game(20), sea: 77)
+  tab = open_long_game(20)
   tab.press("n")
   tab.type(css("#sea"), "65")
   if each(true, false) { tab.press("enter") } else { tab.press_in("Launch", "enter") }

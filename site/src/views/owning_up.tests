@@ -1,10 +1,10 @@
 // Whole games, from a save that has no record to what the atlas says of the Admiral.
-import test_tabs { BrowserTab, becomes_true, css, wait }
+import test_tabs { BrowserTab, wait }
 import ../player {
-  counsel, guidance, open_first_visit, open_saved, row, saved_game, start_game,
-  verdict_and_admissions,
+  counsel, guidance, heed, hold_inquiry, open_first_visit, open_long_game, open_saved, row,
+  saved_game, start_game, verdict_and_admissions,
 }
-import ../rules/endgames { long_game }
+import ../rules/endgames
 import ../rules/helpers { move_named }
 
 with test_tabs
@@ -28,19 +28,6 @@ fn play(tab: BrowserTab, moves: Str) {
   }
 }
 
-fn heed(tab: BrowserTab, turns: Int) {
-  for _ in 0..turns {
-    tab.press("h")
-    tab.press("enter")
-    wait(4500ms)
-  }
-}
-
-fn hold_inquiry(tab: BrowserTab) {
-  tab.click("Hold an inquiry")
-  expect becomes_true(10s, () => tab.is_visible("Return to round 8"))
-}
-
 fn return_to_round_8(tab: BrowserTab) {
   hold_inquiry(tab)
   tab.click("Return to round 8")
@@ -49,7 +36,7 @@ fn return_to_round_8(tab: BrowserTab) {
 
 test "asking counts once whatever is rowed, and happening on the Admiral's move doesn't" {
   set_time_limit(3m)
-  tab = open_saved("principality", long_game(20), sea: 77)
+  tab = open_long_game(20)
   tab.press("h")
   tab.press("h")
   expect counsel(tab) == "The Admiral counsels boat 3 to H10."
@@ -61,7 +48,7 @@ test "asking counts once whatever is rowed, and happening on the Admiral's move 
 
 test "the lookout, asking on the rival's turn and an inquiry don't count" {
   set_time_limit(3m)
-  tab = open_saved("principality", long_game(20), sea: 77)
+  tab = open_long_game(20)
   tab.press("l")
   drag(tab, "1K3")
   expect guidance(tab) == "The Principality is searching for a wedge…"
@@ -70,12 +57,13 @@ test "the lookout, asking on the rival's turn and an inquiry don't count" {
   play(tab, "3I10")
   expect verdict_and_admissions(tab) == [long_defeat]
   hold_inquiry(tab)
+  expect tab.is_visible("Return to round 8")
   expect verdict_and_admissions(tab) == [long_defeat]
 }
 
 test "a win by returning and heeding the Admiral is owned up to" {
   set_time_limit(5m)
-  tab = open_saved("principality", long_game(24), sea: 77)
+  tab = open_long_game(24)
   expect verdict_and_admissions(tab) == [long_defeat]
   return_to_round_8(tab)
   heed(tab, 5)
@@ -84,7 +72,7 @@ test "a win by returning and heeding the Admiral is owned up to" {
 
 test "the record outlasts a take-back, a reload and a return to an earlier round" {
   set_time_limit(5m)
-  tab = open_saved("principality", long_game(20), sea: 77)
+  tab = open_long_game(20)
   tab.press("h")
   play(tab, "3H10")
   tab.click("Take back")
