@@ -60,8 +60,7 @@ test "a drag that ends off the chart moves nothing" {
 
 test "a second finger can't finish a drag, and a canceled touch moves nothing" {
   tab = open_game()
-  (boat, near, far) =
-    (pixel(tab, chart(), "C4"), pixel(tab, chart(), "E4"), pixel(tab, chart(), "G4"))
+  (boat, near, far) = (pixel(tab, "C4"), pixel(tab, "E4"), pixel(tab, "G4"))
   tab.finger_down(chart(), boat.0, boat.1)
   tab.finger_move(chart(), far.0, far.1)
   tab.finger_down(chart(), near.0, near.1, finger: 2)

@@ -2,7 +2,7 @@
 import json
 import test_tabs { BrowserTab, TestColor, becomes_true, css, open_blank_tab, wait }
 import ./rules/endgames { long_game }
-import ./rules/helpers { moves_named, name_of }
+import ./rules/helpers { at, moves_named, name_of }
 import ./voyage { Voyage }
 
 pub fn chart() -> Text { css("#chart") }
@@ -82,34 +82,47 @@ pub fn has_save(tab: BrowserTab, save: Str, record: Str) -> Bool {
   saved_game(tab).without_record() == json.decode<Voyage>(save) and saved_record(tab) == record
 }
 
-// The pixel for a point such as "C4", worked out apart from the page's own layout.
-pub fn pixel(tab: BrowserTab, target: Str, name: Str) -> (F64, F64) {
-  scale = tab.bounding_box(target).width / 860.0
-  column = Int(name[0]) - 65
-  row = (name[1..].to_int() else panic("no such row")) - 1
-  (F64(70 + 60 * column) * scale, F64(70 + 60 * row) * scale)
+// The pixels of a map at these offsets from a point such as "C4". Offsets are in the map's own
+// pixels, of which it has 860 across. This is worked out apart from the page's own layout.
+pub fn pixels_by(tab: BrowserTab, map: Str, name: Str, offsets: [(F64, F64)]) -> List<(F64, F64)> {
+  scale = tab.bounding_box(map).width / 860.0
+  point = at(name)
+  (x, y) = (F64(70 + 60 * point.x) * scale, F64(70 + 60 * point.y) * scale)
+  offsets.map(((dx, dy)) => (x + dx * scale, y + dy * scale))
+}
+
+pub fn pixel(tab: BrowserTab, name: Str) -> (F64, F64) {
+  pixels_by(tab, chart(), name, [(0.0, 0.0)])[0]
 }
 
 pub fn point_to(tab: BrowserTab, name: Str) {
-  (x, y) = pixel(tab, chart(), name)
+  (x, y) = pixel(tab, name)
   tab.point_at(chart(), x, y)
 }
 
-pub fn click_on(tab: BrowserTab, name: Str) {
-  point_to(tab, name)
-  tab.pointer_down()
-  tab.pointer_up()
+// Presses the chart at the first of these pixels, moves through the rest, and lifts.
+pub fn press_along(tab: BrowserTab, path: [(F64, F64)], is_finger: Bool) {
+  (x, y) = path[0]
+  if is_finger {
+    tab.finger_down(chart(), x, y)
+    for (to_x, to_y) in path[1..] { tab.finger_move(chart(), to_x, to_y) }
+    tab.finger_up()
+  } else {
+    tab.point_at(chart(), x, y)
+    tab.pointer_down()
+    for (to_x, to_y) in path[1..] { tab.point_at(chart(), to_x, to_y) }
+    tab.pointer_up()
+  }
 }
+
+pub fn click_on(tab: BrowserTab, name: Str) { press_along(tab, [pixel(tab, name)], false) }
+
+pub fn tap_on(tab: BrowserTab, name: Str) { press_along(tab, [pixel(tab, name)], true) }
 
 // Puts a finger on a point, and leaves it there.
 pub fn touch(tab: BrowserTab, name: Str) {
-  (x, y) = pixel(tab, chart(), name)
+  (x, y) = pixel(tab, name)
   tab.finger_down(chart(), x, y)
-}
-
-pub fn tap_on(tab: BrowserTab, name: Str) {
-  touch(tab, name)
-  tab.finger_up()
 }
 
 // Drags a boat, and waits for it to arrive.
@@ -143,13 +156,14 @@ pub fn lookout(tab: BrowserTab) -> Text { tab.texts(css(".lookout")).join("") }
 
 pub fn counsel(tab: BrowserTab) -> Text { tab.texts(css(".counsel")).join("") }
 
-// The color beside a point, by so many of the chart's own pixels.
+pub fn colors_by(tab: BrowserTab, map: Str, name: Str, offsets: [(F64, F64)]) -> List<TestColor> {
+  pixels_by(tab, map, name, offsets).map(((x, y)) => tab.color_at(map, x, y))
+}
+
+// The color at one offset from a point, once a frame has been drawn.
 pub fn color_near(tab: BrowserTab, name: Str, dx: F64, dy: F64, target: Str = "") -> TestColor {
   wait(300ms)
-  canvas = if target.is_empty() { chart() } else { target }
-  (x, y) = pixel(tab, canvas, name)
-  scale = tab.bounding_box(canvas).width / 860.0
-  tab.color_at(canvas, x + dx * scale, y + dy * scale)
+  colors_by(tab, if target.is_empty() { chart() } else { target }, name, [(dx, dy)])[0]
 }
 
 // Whose color this seems to be.

@@ -1,5 +1,7 @@
 import test_tabs { css }
-import ./player { chart, click_on, guidance, has_save, long_save, open_long_game, pixel, point_to }
+import ./player {
+  chart, click_on, guidance, has_save, long_save, open_long_game, pixel, point_to, press_along,
+}
 
 with test_tabs
 
@@ -10,9 +12,7 @@ test "a click on the chart's frame lets the boat go, and so does Escape during a
   tab = open_long_game(20)
   click_on(tab, "H9")
   expect guidance(tab) == "Row boat 3 to any gold mark."
-  tab.point_at(chart(), 150.0, 10.0)
-  tab.pointer_down()
-  tab.pointer_up()
+  press_along(tab, [(150.0, 10.0)], false)
   expect guidance(tab) == unpicked
 
   point_to(tab, "H9")
@@ -35,7 +35,7 @@ test "a chart that's back from the atlas has forgotten where it last saw the mou
   set_time_limit(2m)
   tab = open_long_game(20, against: "kingdom")
   box = tab.bounding_box(chart())
-  (x, y) = pixel(tab, chart(), "G7")
+  (x, y) = pixel(tab, "G7")
   point_to(tab, "B2")
   tab.store(:local, "voyage", long_save(24, against: "kingdom"))
   tab.point_at(css("body"), box.x + x, box.y + y)

@@ -1,5 +1,5 @@
 import test_tabs { BrowserTab, TestColor, css, wait }
-import ../player { chart, open_long_game, open_saved, pixel }
+import ../player { chart, colors_by, open_long_game, open_saved }
 import ../rules/endgames { twelve_rounds }
 import ../rules/helpers { game_after }
 
@@ -15,20 +15,11 @@ fn ink_name(found: TestColor) -> Text? {
 // Whether the tag below a point is a row of this many fish, each with the tag's cream on both
 // sides. A fish is looked at below its middle, where a strike doesn't cross it.
 fn has_tag(tab: BrowserTab, map: Str, name: Str, count: Int, paint: Str) -> Bool {
-  (x, y) = pixel(tab, map, name)
-  scale = tab.bounding_box(map).width / 860.0
   half_fish = if count == 1 { 16.5 } else { 12.0 }
-  for step in 0..=2 * count {
-    (dx, dy) = (half_fish * F64(step - count), 25.0)
-    if step % 2 == 0 {
-      gap = tab.color_at(map, x + dx * scale, y + dy * scale)
-      if gap.r < 240 or gap.b < 225 { return false }
-    } else if ink_name(tab.color_at(map, x + (dx + 2.0) * scale, y + (dy + 2.0) * scale)) != paint {
-      return false
-    }
-  }
-
-  true
+  gaps = List.filled_by(count + 1, i => (half_fish * F64(2 * i - count), 25.0))
+  fish = List.filled_by(count, i => (half_fish * F64(2 * i + 1 - count) + 2.0, 27.0))
+  colors_by(tab, map, name, gaps).all(gap => gap.r >= 240 and gap.b >= 225)
+    and colors_by(tab, map, name, fish).all(found => ink_name(found) == paint)
 }
 
 fn fish_on_tag(tab: BrowserTab, map: Str, name: Str, paint: Str) -> Int {
@@ -57,11 +48,9 @@ fn check_tags(tab: BrowserTab, map: Str, sea: Sea) -> List<(Int, Text)> {
     expect fish_on_tag(tab, map, ground.at.name(), paint) == ground.shoal
 
     // A strike passes just above each fish's head.
-    (x, y) = pixel(tab, map, ground.at.name())
-    scale = tab.bounding_box(map).width / 860.0
-    for i in 0..ground.shoal {
-      dx = F64(24 * i - 12 * (ground.shoal - 1) + 7)
-      expect (tab.color_at(map, x + dx * scale, y + 18.0 * scale).g < 128) == (paint == "gray")
+    heads = List.filled_by(ground.shoal, i => (F64(24 * i - 12 * (ground.shoal - 1) + 7), 18.0))
+    for above in colors_by(tab, map, ground.at.name(), heads) {
+      expect (above.g < 128) == (paint == "gray")
     }
 
     (Int(ground.shoal), paint)

@@ -1,8 +1,8 @@
 import math { tau }
 import test_tabs { BrowserTab, TestColor, wait }
 import ../player {
-  chart, click_on, guidance, last_move, open_long_game, open_on_phone, open_saved, pixel, point_to,
-  touch,
+  chart, click_on, colors_by, guidance, last_move, open_long_game, open_on_phone, open_saved,
+  pixels_by, point_to, press_along, touch,
 }
 import ../rules/endgames { long_game }
 import ../rules/survey
@@ -17,25 +17,20 @@ fn is_green(found: TestColor) -> Bool {
   (found.r - 11).abs() + (found.g - 82).abs() + (found.b - 38).abs() < 40
 }
 
-// The colors at these offsets from a point, in the chart's own pixels.
-fn colors_by(tab: BrowserTab, name: Str, offsets: [(F64, F64)]) -> List<TestColor> {
-  (x, y) = pixel(tab, chart(), name)
-  scale = tab.bounding_box(chart()).width / 860.0
-  offsets.map(((dx, dy)) => tab.color_at(chart(), x + dx * scale, y + dy * scale))
-}
-
 // The grounds of sea 77 that have a sign, which is violet on both sides of its "!".
 fn signed(tab: BrowserTab) -> Text {
   wait(300ms)
   names = survey.chart(77).grounds.map(ground => ground.at.name()).sorted()
   names
-    .filter(name => colors_by(tab, name, [(17.0, -19.0), (33.0, -19.0)]).all(is_violet))
+    .filter(name => colors_by(tab, chart(), name, [(17.0, -19.0), (33.0, -19.0)]).all(is_violet))
     .join(" ")
 }
 
 // Whether a zigzag runs south from this point, with teeth on both sides of the grid's line.
 fn has_zigzag_below(tab: BrowserTab, name: Str) -> Bool {
-  [-5.0, 5.0].all(dx => colors_by(tab, name, List.filled_by(24, i => (dx, F64(i)))).any(is_violet))
+  [-5.0, 5.0].all(
+    dx => colors_by(tab, chart(), name, List.filled_by(24, i => (dx, F64(i)))).any(is_violet)
+  )
 }
 
 test "the chart has a sign at each ground in danger, and the worst wedge as a zigzag" {
@@ -71,13 +66,13 @@ test "a friend's dangers are marked, with the wedge on red's fleet" {
   expect signed(tab) == "F3 J3 K5 L3"
 
   // Red's rope would run east from C3 to K3.
-  expect colors_by(tab, "H3", List.filled_by(24, i => (F64(i), -5.0))).any(is_violet)
+  expect colors_by(tab, chart(), "H3", List.filled_by(24, i => (F64(i), -5.0))).any(is_violet)
 }
 
 // Whether there's a star on this point, going by two tips and the notch between them.
 fn has_star(tab: BrowserTab, name: Str) -> Bool {
   wait(300ms)
-  colors_by(tab, name, [(0.0, -24.0), (7.3, -10.1), (22.8, -7.4)]).all(is_green)
+  colors_by(tab, chart(), name, [(0.0, -24.0), (7.3, -10.1), (22.8, -7.4)]).all(is_green)
 }
 
 test "the counseled point has a star until the position changes, wherever the pointer goes" {
@@ -106,7 +101,7 @@ test "the counseled point has a star until the position changes, wherever the po
 // middle.
 fn inside_star(tab: BrowserTab) -> List<TestColor> {
   wait(300ms)
-  colors_by(tab, "H10", [(0.0, -12.0), (0.0, 0.0)])
+  colors_by(tab, chart(), "H10", [(0.0, -12.0), (0.0, 0.0)])
 }
 
 test "the star is solid while its boat is aimed at it, and otherwise shows the gold mark" {
@@ -135,17 +130,7 @@ fn ray(turn: F64) -> List<(F64, F64)> {
 
 // The move that's rowed by a press at this offset from a point. It's then taken back.
 fn rowed_by(tab: BrowserTab, name: Str, offset: (F64, F64), is_finger: Bool) -> Text {
-  (x, y) = pixel(tab, chart(), name)
-  scale = tab.bounding_box(chart()).width / 860.0
-  if is_finger {
-    tab.finger_down(chart(), x + offset.0 * scale, y + offset.1 * scale)
-    tab.finger_up()
-  } else {
-    tab.point_at(chart(), x + offset.0 * scale, y + offset.1 * scale)
-    tab.pointer_down()
-    tab.pointer_up()
-  }
-
+  press_along(tab, pixels_by(tab, chart(), name, [offset]), is_finger)
   move = last_move(tab)
   tab.press("u")
   move
@@ -164,7 +149,7 @@ test "the tip of each of the star's arms rows the counsel, and its neighbors row
     if is_finger { tab.tap("Ask the Admiral") } else { tab.click("Ask the Admiral") }
     wait(300ms)
     offsets = ray(F64(arm) / 5.0)
-    tip = colors_by(tab, "E2", offsets).find_where(is_green) else panic("no arm is drawn")
+    tip = colors_by(tab, chart(), "E2", offsets).find_where(is_green) else panic("no arm is drawn")
     expect rowed_by(tab, "E2", offsets[tip], is_finger) == "1E2"
   }
 
@@ -183,10 +168,10 @@ test "the outermost pixel that counsel draws in any direction picks the counsele
   tab.press("3")
   tab.press("down")
   wait(300ms)
-  plain = rays.map(offsets => colors_by(tab, "H10", offsets))
+  plain = rays.map(offsets => colors_by(tab, chart(), "H10", offsets))
   tab.press("h")
   wait(300ms)
-  starred = rays.map(offsets => colors_by(tab, "H10", offsets))
+  starred = rays.map(offsets => colors_by(tab, chart(), "H10", offsets))
 
   for i, offsets in rays {
     is_drawn = List.filled_by(offsets.size, at => plain[i][at] != starred[i][at])

@@ -68,7 +68,7 @@ test "the aim stays on the counsel under a resting pointer, and goes back when i
   tab = open_long_game(20)
   point_to(tab, "H8")
   tab.press("h")
-  (x, y) = pixel(tab, chart(), "H8")
+  (x, y) = pixel(tab, "H8")
   tab.point_at(chart(), x + 3.0, y)
   expect guidance(tab).starts_with("Row to H10:")
   point_to(tab, "G8")
@@ -97,9 +97,7 @@ test "after counsel, a refused click still says why, and a finger can row the co
   click_on(tab, "A1")
   tab.hover("Rules")
   expect guidance(tab) == "A1 is too far. A boat rows 4 leagues at most."
-  (x, y) = pixel(tab, chart(), "H10")
-  tab.finger_down(chart(), x, y)
-  tab.finger_up()
+  tap_on(tab, "H10")
   expect guidance(tab) == "The Republic rows to H10."
 }
 
@@ -219,7 +217,7 @@ test "a mouse that rested through a reload takes over only by moving on or click
   point_to(tab, "G7")
   tab.reload()
   tab.press("h")
-  (x, y) = pixel(tab, chart(), "G7")
+  (x, y) = pixel(tab, "G7")
   tab.point_at(chart(), x + 1.0, y)
   move = each("3H10", "3G8", "3G7")
   if move == "3G8" { point_to(tab, "G8") }

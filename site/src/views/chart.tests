@@ -1,7 +1,7 @@
 import test_tabs { BrowserTab, css, wait }
 import ../player {
-  chart, figures, last_move, open_long_game, open_on_phone, open_saved, pixel, saved_game, tap_on,
-  touch,
+  chart, figures, last_move, open_long_game, open_on_phone, open_saved, pixel, press_along,
+  saved_game, tap_on, touch,
 }
 import ../rules/endgames { long_game }
 
@@ -51,7 +51,7 @@ test "no aim moves the chart or cuts off a figure, in any window and however it'
 test "a tap near the edge of G7 rows there, though the finger rolls over the edge as it lifts" {
   tab = open_on_phone("principality", long_game(20), 77, 288)
   tap_on(tab, "H9")
-  (x, y) = pixel(tab, chart(), "G7")
+  (x, y) = pixel(tab, "G7")
   tab.finger_down(chart(), x, y - 8.0)
   tab.finger_move(chart(), x, y - 11.0)
   tab.finger_up()
@@ -61,19 +61,9 @@ test "a tap near the edge of G7 rows there, though the finger rolls over the edg
 // Presses 8 px to one side of a point, and lifts so many pixels further that way. On a phone 288 px
 // wide, the next point begins 9.6 px from this one.
 fn slide(tab: BrowserTab, name: Str, way: (F64, F64), length: F64, is_finger: Bool) {
-  (x, y) = pixel(tab, chart(), name)
-  (from_x, from_y) = (x + 8.0 * way.0, y + 8.0 * way.1)
-  (to_x, to_y) = (from_x + length * way.0, from_y + length * way.1)
-  if is_finger {
-    tab.finger_down(chart(), from_x, from_y)
-    tab.finger_move(chart(), to_x, to_y)
-    tab.finger_up()
-  } else {
-    tab.point_at(chart(), from_x, from_y)
-    tab.pointer_down()
-    tab.point_at(chart(), to_x, to_y)
-    tab.pointer_up()
-  }
+  (x, y) = pixel(tab, name)
+  path = [8.0, 8.0 + length].map(distance => (x + distance * way.0, y + distance * way.1))
+  press_along(tab, path, is_finger)
 }
 
 test "an unsteady tap or click picks the boat or point that it pressed, and a slide its end" {
