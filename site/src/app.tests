@@ -126,14 +126,6 @@ test "the game goes on when nothing can be saved" {
   expect tab.is_visible("Round 2 of 12")
 }
 
-test "a saved game that can't be read gives a fresh one" {
-  tab = open_game()
-  tab.store(:local, "voyage", `{"sea": 0, "opponent": "kingdom"}`)
-  tab.reload()
-  row(tab, "C4", "E2")
-  expect figures(tab, ".haul")[0] == "Next haul 3"
-}
-
 test "an overlap is hatched, earns nothing for either side, and makes the news" {
   tab = open_game()
   row(tab, "A6", "E6")

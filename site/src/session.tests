@@ -143,25 +143,10 @@ test "every rival answers a move with exactly one of its own" {
   expect saved_game(tab).moves.size == 2 and saved_game(tab).game().turns.size == 2
 }
 
-// The tab shows one round against the Duchy, while another tab has played on to the end of the
-// third. A browser tells a tab of a save later, and a frozen tab may never hear of it.
-fn open_behind() -> BrowserTab {
-  tab = open_saved("duchy", "1E2 1I10")
-  tab.store(:local, "voyage", save_of("duchy", "1E2 1I10 3F6 3J4 3H6 3I3"), is_heard: false)
-  tab
-}
-
-test "a move in a tab that's behind doesn't erase the rounds that another tab has played" {
-  tab = open_behind()
-  newest = saved_game(tab)
-  row(tab, "A6", "B6")
-  expect saved_game(tab) == newest
-  expect tab.texts(css(".rounds h2")) == ["Round 4 of 12"]
-}
-
 // Everything that saves the game.
 type Step = row | reply | take_back | ask | launch
 
+// A browser tells a tab of a save later, and a frozen tab may never hear of it.
 test "a tab only ever saves over the game that it shows, and otherwise catches up" {
   set_time_limit(3m)
   step = each(Step.row, Step.reply, Step.take_back, Step.ask, Step.launch)
@@ -279,13 +264,6 @@ test "moves that couldn't be saved aren't taken for another tab's, and are saved
   expect saved_game(tab) == json.decode<Voyage>(save_of("duchy", "1E2 1I10 3F6 3J4 3H6 3I3"))
 }
 
-test "a sea that's out of range is refused with the range" {
-  tab = open_first_visit()
-  tab.click("New game")
-  tab.type(css("#sea"), "12345")
-  expect tab.is_disabled("Launch") and tab.is_visible("Choose a sea from 1 to 9999.")
-}
-
 test "whatever is typed for a sea, either Launch starts that sea or the dialog says why not" {
   set_time_limit(2m)
   tab = open_first_visit()
@@ -382,6 +360,8 @@ test "whatever can't be read, nothing but a move or a launch replaces it or ends
   )
 
   expect tab.is_visible(notice)
+  row(tab, "C4", "E2")
+  expect has_save(tab, save_of("principality", "1E2"), "west 1")
 }
 
 test "any move or launch ends the notice, even one that changes nothing or can't be saved" {

@@ -19,8 +19,6 @@ pub table Rival | spite: Int | sloth: Int | horizon: Horizon | plans_ahead: Bool
 }
 
 // No rival thinks that disputed water is as good as its own, and every one likes to spoil yours.
-claim every rival: Rival { 0 < rival.spite < landed_worth }
-
 // The README gives these shares, which are in tenths.
 claim every rival: Rival { 6 <= rival.spite <= 9 }
 
