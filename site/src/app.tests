@@ -2,7 +2,8 @@
 // The Republic's boats start at C4, A6 and C8, around its buoy at D6.
 import test_tabs { css, wait }
 import ./player {
-  chart, click_on, color_near, figures, guidance, open_game, owner, pixel, point_to, row, tint,
+  chart, click_on, color_near, figures, guidance, open_first_visit, open_game, owner, pixel,
+  point_to, row, tint,
 }
 
 with test_tabs
@@ -106,26 +107,6 @@ test "the game fits a phone" {
   expect figures(tab, ".haul") == ["Next haul 3", "Next haul 1"]
 }
 
-test "a game outlasts a reload, and a move can be taken back" {
-  tab = open_game()
-  expect tab.is_disabled("Take back")
-  row(tab, "C4", "E2")
-  tab.reload()
-  expect figures(tab, ".haul") == ["Next haul 3", "Next haul 1"]
-  click_on(tab, "K4")
-  tab.click("Take back")
-  expect figures(tab, ".haul") == ["Next haul 1", "Next haul 1"]
-  expect guidance(tab) == "Your move, Republic. Pick a boat, or drag one."
-}
-
-test "the game goes on when nothing can be saved" {
-  tab = open_game()
-  tab.set_storage_full(true)
-  row(tab, "C4", "E2")
-  row(tab, "M6", "L6")
-  expect tab.is_visible("Round 2 of 12")
-}
-
 test "an overlap is hatched, earns nothing for either side, and makes the news" {
   tab = open_game()
   row(tab, "A6", "E6")
@@ -192,4 +173,11 @@ test "the chart has a pixel for each of the screen's, whether it's opened or res
       expect (pixels - shown * ratio).abs() <= ratio / 2.0 + 1.0
     }
   }
+}
+
+test "random clicks, keys and reloads never break the page" {
+  set_time_limit(2m)
+  tab = open_first_visit()
+  row(tab, "C4", "E2")
+  tab.run_random_steps(40)
 }

@@ -1,7 +1,7 @@
 import test_tabs { BrowserTab, css, wait }
 import ../player {
-  click_on, figures, has_save, long_save, open_first_visit, open_long_game, open_saved, save_of,
-  saved_game,
+  click_on, figures, has_save, long_save, open_first_visit, open_long_game, open_saved, row,
+  save_of, saved_game, start_game,
 }
 import ../rules/endgames
 
@@ -93,4 +93,38 @@ test "under a warning Enter launches from the sea's number or Launch, and with n
   sea = tab.value(css("#sea"))
   tab.press("enter")
   expect tab.count(css("dialog")) == 0 and sea != "65" and "{saved_game(tab).sea}" == sea
+}
+
+test "a new game needs a real sea, and canceling it keeps the old game" {
+  tab = open_first_visit()
+  row(tab, "C4", "E2")
+  tab.click("New game")
+  expect tab.is_visible("This abandons the game that you’re playing.")
+  for number in ["", "0", "10000", "north"] {
+    tab.type(css("#sea"), number)
+    expect tab.is_disabled("Launch")
+  }
+
+  tab.click("Cancel")
+  expect tab.is_enabled("Take back")
+  start_game(tab, "Duchy of Dinghy", "42")
+  expect figures(tab, "h3") == ["Republic of Rowboat", "Duchy of Dinghy"]
+  tab.click("New game")
+  expect tab.has_text(css("dialog"), "You’re on sea 42 now.")
+  expect not tab.is_visible("This abandons the game that you’re playing.")
+}
+
+test "whatever is typed for a sea, either Launch starts that sea or the dialog says why not" {
+  set_time_limit(2m)
+  tab = open_first_visit()
+  for typed in ["", "0", "1", "north", "007", "-1", "4.2", "9999", "10000", "1e3", "9".repeat(30)] {
+    tab.click("New game")
+    tab.type(css("#sea"), typed)
+    sea = typed.to_int() else 0
+    is_sea = 1 <= sea <= 9999
+    expect tab.is_enabled("Launch") == is_sea
+    expect tab.is_visible("Choose a sea from 1 to 9999.") == not is_sea
+    tab.click(if is_sea { "Launch" } else { "Cancel" })
+    if is_sea { expect saved_game(tab).sea == sea }
+  }
 }
