@@ -22,7 +22,9 @@ pub fn start_game(tab: BrowserTab, opponent: Str, sea: Str) {
   tab.click("Launch")
 }
 
-// A game between two people, on sea 1.
+// A game between two people, on sea 1. That has grounds at C3, C5, D4, D8, E2, E5, E10, F4, F6, F8,
+// G3 and G5, and opposite those. The Republic's boats start at C4, A6 and C8, and its buoy is at
+// D6.
 pub fn open_game() -> BrowserTab {
   tab = open_first_visit()
   tab.store(:local, "voyage", `{"sea": 1, "opponent": "kingdom"}`)

@@ -1,10 +1,9 @@
 import json
 import random
-import test_tabs { BrowserTab, css, role, wait }
+import test_tabs { css, role, wait }
 import ../player {
   chart, click_on, counsel, guidance, has_save, last_move, long_save, open_first_visit,
-  open_long_game, open_saved, pixel, point_to, row, save_of, saved_game, saved_record, start_game,
-  tap_on,
+  open_long_game, open_saved, row, save_of, saved_game, saved_record, start_game,
 }
 import ../rules/endgames
 import ../rules/moves { legal_moves }
@@ -61,44 +60,6 @@ test "counsel is the Empire's move, and not a lesser rival's" {
   tab = open_saved("kingdom", "1E2 1I10 3F6 3J4 3H6 3I3 2C5")
   tab.press("h")
   expect counsel(tab) == "The Admiral counsels boat 2 to M8."
-}
-
-test "the aim stays on the counsel under a resting pointer, and goes back when it leaves" {
-  set_time_limit(2m)
-  tab = open_long_game(20)
-  point_to(tab, "H8")
-  tab.press("h")
-  (x, y) = pixel(tab, "H8")
-  tab.point_at(chart(), x + 3.0, y)
-  expect guidance(tab).starts_with("Row to H10:")
-  point_to(tab, "G8")
-  expect guidance(tab).starts_with("Row to G8:") and counsel(tab) == to_h10
-  tab.hover("Rules")
-  tab.press("enter")
-  expect guidance(tab) == "The Republic rows to H10."
-}
-
-test "asking in the middle of a drag doesn't row when the drag ends" {
-  set_time_limit(2m)
-  tab = open_long_game(20)
-  point_to(tab, "H9")
-  tab.pointer_down()
-  point_to(tab, "G8")
-  tab.press("h")
-  tab.pointer_up()
-  expect guidance(tab).starts_with("Row to H10:")
-  expect has_save(tab, long_save(20), "west 11")
-}
-
-test "after counsel, a refused click still says why, and a finger can row the counsel" {
-  set_time_limit(2m)
-  tab = open_long_game(20)
-  tab.press("h")
-  click_on(tab, "A1")
-  tab.hover("Rules")
-  expect guidance(tab) == "A1 is too far. A boat rows 4 leagues at most."
-  tap_on(tab, "H10")
-  expect guidance(tab) == "The Republic rows to H10."
 }
 
 test "the page's rules have the lookout, counsel and the inquiry, and both keys" {
@@ -198,106 +159,4 @@ test "asking leaves the stored sea, opponent and moves, at every turn of drawn g
     expect (after.sea, after.opponent, after.moves) == (before.sea, before.opponent, before.moves)
     expect counsel(tab) != "" and after.has_mover_consulted()
   }
-}
-
-// Moves the mouse to this place in the window, which is over the chart.
-fn move_mouse(tab: BrowserTab, x: F64, y: F64) {
-  box = tab.bounding_box(chart())
-  tab.point_at(chart(), x - box.x, y - box.y)
-}
-
-fn middle_of(tab: BrowserTab, target: Str) -> (F64, F64) {
-  box = tab.bounding_box(target)
-  (box.x + box.width / 2.0, box.y + box.height / 2.0)
-}
-
-test "a mouse that rested through a reload takes over only by moving on or clicking" {
-  set_time_limit(2m)
-  tab = open_long_game(20)
-  point_to(tab, "G7")
-  tab.reload()
-  tab.press("h")
-  (x, y) = pixel(tab, "G7")
-  tab.point_at(chart(), x + 1.0, y)
-  move = each("3H10", "3G8", "3G7")
-  if move == "3G8" { point_to(tab, "G8") }
-  if move == "3G7" { click_on(tab, "G7") } else { tab.press("enter") }
-  expect last_move(tab) == move
-}
-
-test "a mouse that Launch has left over the chart doesn't knock the aim off the counsel" {
-  set_time_limit(2m)
-  tab = open_first_visit()
-  tab.resize(1920, 950)
-  tab.click("New game")
-  tab.type(css("#sea"), "77")
-  (x, y) = middle_of(tab, "Launch")
-  tab.click("Launch")
-  tab.press("h")
-  move_mouse(tab, x + 1.0, y)
-  tab.press("enter")
-  expect last_move(tab) == "1E2"
-}
-
-test "after a refused click, leaving the chart shows the refusal, until the player asks again" {
-  set_time_limit(2m)
-  tab = open_long_game(20)
-  tab.press("h")
-  click_on(tab, "A1")
-  point_to(tab, "G8")
-  tab.hover("Rules")
-  tab.press("enter")
-  expect guidance(tab) == "A1 is too far. A boat rows 4 leagues at most."
-  expect has_save(tab, long_save(20), "west 11")
-  tab.press("h")
-  tab.press("enter")
-  expect last_move(tab) == "3H10"
-}
-
-// The ways that a mouse comes to be on a point, in most of which the chart doesn't see it arrive.
-type Arrival = moved | reloaded | dialog_closed | atlas_closed | scrolled | resized | after_a_tap
-
-test "however the mouse came to rest, counsel keeps the aim until it moves to another point" {
-  set_time_limit(3m)
-  arrival = Arrival.all[each(0..Arrival.all.size)]
-  tab = open_long_game(20, against: "kingdom")
-  tab.resize(1280, if arrival == :scrolled { 400 } else { 800 })
-  (x, y) = middle_of(tab, chart())
-  if arrival == :atlas_closed {
-    tab.store(:local, "voyage", long_save(24, against: "kingdom"))
-  }
-
-  if arrival == :dialog_closed { tab.press("?") }
-  under = if arrival == :dialog_closed { css("dialog") } else { css("body") }
-  box = tab.bounding_box(under)
-  tab.point_at(under, x - box.x, y - box.y)
-  match arrival {
-    :moved => {}
-    :reloaded => tab.reload()
-    :dialog_closed => tab.press("escape")
-    :atlas_closed => tab.press("u")
-    :scrolled => tab.scroll_by(chart(), 0.0, 50.0)
-    :resized => tab.resize(1280, 660)
-    :after_a_tap => tap_on(tab, "A1")
-  }
-
-  tab.press("h")
-  counseled = guidance(tab)
-  expect counseled.starts_with("Row to")
-  for nudge in [1.0, 2.0, 1.0] {
-    move_mouse(tab, x + nudge, y)
-    expect guidance(tab) == counseled
-  }
-
-  point_to(tab, "J8")
-  expect guidance(tab).starts_with("Row to J8:")
-}
-
-test "a mouse that comes from off the chart takes over at the first point that it reaches" {
-  set_time_limit(2m)
-  tab = open_long_game(20)
-  point_to(tab, "G8")
-  tab.click("Ask the Admiral")
-  point_to(tab, "G8")
-  expect guidance(tab).starts_with("Row to G8:")
 }

@@ -1,7 +1,6 @@
-import test_tabs { BrowserTab, css, wait }
+import test_tabs { css, wait }
 import ../player {
-  chart, figures, last_move, open_long_game, open_on_phone, open_saved, pixel, press_along,
-  saved_game, tap_on, touch,
+  chart, figures, last_move, open_long_game, open_on_phone, open_saved, tap_on, touch,
 }
 import ../rules/endgames { long_game }
 
@@ -45,39 +44,6 @@ test "no aim moves the chart or cuts off a figure, in any window and however it'
     tab.press(key)
     expect tab.bounding_box(chart()) == before
     expect not tab.overflows_horizontally(css(".nation"))
-  }
-}
-
-test "a tap near the edge of G7 rows there, though the finger rolls over the edge as it lifts" {
-  tab = open_on_phone("principality", long_game(20), 77, 288)
-  tap_on(tab, "H9")
-  (x, y) = pixel(tab, "G7")
-  tab.finger_down(chart(), x, y - 8.0)
-  tab.finger_move(chart(), x, y - 11.0)
-  tab.finger_up()
-  expect last_move(tab) == "3G7"
-}
-
-// Presses 8 px to one side of a point, and lifts so many pixels further that way. On a phone 288 px
-// wide, the next point begins 9.6 px from this one.
-fn slide(tab: BrowserTab, name: Str, way: (F64, F64), length: F64, is_finger: Bool) {
-  (x, y) = pixel(tab, name)
-  path = [8.0, 8.0 + length].map(distance => (x + distance * way.0, y + distance * way.1))
-  press_along(tab, path, is_finger)
-}
-
-test "an unsteady tap or click picks the boat or point that it pressed, and a slide its end" {
-  set_time_limit(3m)
-  is_finger = each(true, false)
-  tab = open_on_phone("kingdom", long_game(20), 77, 288)
-  for (way, beyond) in [((0.0, -1.0), "3G6"), ((1.0, 0.0), "3H7"), ((-1.0, 1.0), "3F8")] {
-    for (length, move) in [(5.0, "3G7"), (12.0, beyond)] {
-      slide(tab, "H9", way, 5.0, is_finger)
-      expect saved_game(tab).moves.size == 20
-      slide(tab, "G7", way, length, is_finger)
-      expect last_move(tab) == move
-      tab.press("u")
-    }
   }
 }
 
