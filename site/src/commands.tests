@@ -1,7 +1,7 @@
 import test_tabs { BrowserTab, css, wait }
 import ./player {
-  chart, click_on, figures, guidance, has_save, open_first_visit, open_game, open_saved, save_of,
-  start_game,
+  chart, click_on, figures, guidance, has_save, last_move, long_save, open_first_visit, open_game,
+  open_long_game, open_saved, save_of, start_game,
 }
 
 with test_tabs
@@ -131,4 +131,18 @@ test "an arrow picks the first boat, but not with Ctrl, and Space rows" {
   tab.press("space")
   wait(4s)
   expect has_save(tab, save_of("principality", "1E2 1I10", sea: 77), "")
+}
+
+test "holding Enter on the button only shows the counsel, and a fresh press rows it" {
+  set_time_limit(2m)
+  (count, point, record) = each((20, "H10", "west 11"), (22, "I10", "west 12"))
+  tab = open_long_game(count)
+  tab.focus("Ask the Admiral")
+  tab.key_down("enter")
+  for _ in 0..5 { tab.key_repeat("enter") }
+  tab.key_up("enter")
+  expect guidance(tab).starts_with("Row to {point}:")
+  expect has_save(tab, long_save(count), record)
+  tab.press("enter")
+  expect last_move(tab) == "3{point}"
 }
