@@ -1,9 +1,10 @@
 // What a person does with the page, for its tests.
 import json
 import test_tabs { BrowserTab, TestColor, becomes_true, css, open_blank_tab, wait }
-import ./rules/endgames { long_game }
+import ./rules/endgames { long_game, twelve_rounds }
+import ./rules/game { Round }
 import ./rules/helpers { at, moves_named, name_of }
-import ./voyage { Voyage }
+import ./voyage { Consultation, Voyage }
 
 pub fn chart() -> Text { css("#chart") }
 
@@ -55,6 +56,20 @@ pub fn long_save(count: Int, against: Str = "principality") -> Text {
 pub fn open_long_game(count: Int, against: Str = "principality") -> BrowserTab {
   open_saved(against, long_game(count), sea: 77)
 }
+
+pub fn open_atlas() -> BrowserTab { open_saved("duchy", twelve_rounds) }
+
+// The atlas of a game between friends, who asked the Admiral in these rounds.
+pub fn open_helped(red: [Round], blue: [Round]) -> BrowserTab {
+  tab = open_saved("kingdom", twelve_rounds)
+  consulted = red.map(round => Consultation { side: :west, round })
+    + blue.map(round => Consultation { side: :east, round })
+  tab.store(:local, "voyage", json.encode(Voyage { ..saved_game(tab), consulted }))
+  tab
+}
+
+// These rounds make the longest sentence about the Admiral.
+pub const all_but_one: List<Round> = [2, 3, 4, 5, 6, 7, 8, 9, 10, 11, 12]
 
 // A saved game on a touch screen.
 pub fn open_on_phone(opponent: Str, moves: Str, sea: Int, width: Int) -> BrowserTab {

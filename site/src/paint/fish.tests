@@ -1,5 +1,5 @@
 import test_tabs { BrowserTab, TestColor, css, wait }
-import ../player { chart, colors_by, open_long_game, open_saved }
+import ../player { chart, color_near, colors_by, open_atlas, open_long_game }
 import ../rules/endgames { twelve_rounds }
 import ../rules/helpers { game_after }
 
@@ -60,7 +60,7 @@ fn check_tags(tab: BrowserTab, map: Str, sea: Sea) -> List<(Int, Text)> {
 test "every tag in an atlas has its ground's fish, in the holder's color or struck out" {
   set_time_limit(3m)
   game = game_after(1, twelve_rounds)
-  tab = open_saved("duchy", twelve_rounds)
+  tab = open_atlas()
   tab.resize(1280, 800, pixel_ratio: 3.0)
   tab.set_reduced_motion(true)
   tab.reload()
@@ -73,4 +73,15 @@ test "every tag in an atlas has its ground's fish, in the holder's color or stru
 
   // This game has each number of fish in each color.
   expect Set.of(seen).size == 9
+}
+
+test "a ground that's under a boat has its tag on the large map, as it does on a plate" {
+  set_time_limit(2m)
+  tab = open_atlas()
+  wait(7s)
+
+  // The Duchy's last move ends on the ground at G5. A tag is nearly white beside its fish.
+  for map in [css(".plate:nth-child(12) canvas"), css(".frontispiece canvas")] {
+    expect color_near(tab, "G5", 17.5, 25.0, target: map).b > 220
+  }
 }
