@@ -22,12 +22,7 @@ fn find_proposal() -> Move? {
   if to == @fleet.boats[chosen] { none } else { Move { boat: chosen, to } }
 }
 
-// The sea as it would be after that move, or as it is if there's no legal move in hand.
-pub live preview = if @proposal is some(move) and session.game.refusal(move) is none {
-  session.game.sea.after(session.game.to_move(), move)
-} else {
-  session.game.sea
-}
+pub live preview = session.game.preview(@proposal)
 
 pub fn select(chosen: Boat) {
   if not session.awaits_player { return }

@@ -67,7 +67,7 @@ fn paint_aiming(pen: Pen, game: Game, boat: Boat, proposal: Move?, shown: Signal
   from = game.sea.fleet(side).boats[boat]
   move = proposal else Move { boat, to: from }
   refusal = game.refusal(move)
-  sea = if refusal is none { game.sea.after(side, move) } else { game.sea }
+  sea = game.preview(proposal)
 
   paint_waters(pen, sea)
   paint_wedge(pen, game, shown)

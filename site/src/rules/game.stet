@@ -111,6 +111,11 @@ pub fn Game.refusal(self, move: Move) -> Refusal? {
   moves.refusal(@sea, @to_move(), move, @rope())
 }
 
+// The sea as it would be after the move in hand, or as it is if there's no legal move in hand.
+pub fn Game.preview(self, in_hand: Move?) -> Sea {
+  if in_hand is some(move) and @refusal(move) is none { @sea.after(@to_move(), move) } else { @sea }
+}
+
 pub fn Game.play(edit self, move: Move) {
   spec side = old @to_move()
   spec moved = (old @sea.fleet(side)).after(move)

@@ -65,14 +65,8 @@ pub fn look_out(game: Game, in_hand: Move?) -> Danger? {
   // Nobody replies to the game's last move.
   if game.turns.size >= 2 * round_count - 1 { return none }
 
-  side = game.to_move()
-  sea = if in_hand is some(move) and game.refusal(move) is none {
-    game.sea.after(side, move)
-  } else {
-    game.sea
-  }
-
-  match side {
+  sea = game.preview(in_hand)
+  match game.to_move() {
     :west => danger_from(sea, :east, game.rope())
     :east => danger_from(sea.next_season(), :west, rope_in_round(game.round() + 1))
   }
