@@ -19,7 +19,7 @@ pub live game = if @under_way is none { @voyage.game() } else { @voyage.before_l
 pub live being_hauled: Sea? = if pacing.is_hauling { @game.rounds.last() } else { none }
 
 live is_at_rest = @under_way is none and not @game.is_over()
-live is_rivals_turn = @opponent.rival is not none and @game.to_move() == :east
+live is_rivals_turn = not @opponent.is_person(@game.to_move())
 pub live awaits_rival = @is_at_rest and @is_rivals_turn
 pub live awaits_player = @is_at_rest and not @is_rivals_turn
 

@@ -75,7 +75,7 @@ pub fn Voyage.taken_back(self) -> Voyage {
   claim result == Voyage { ..self, moves: @moves[..max(played - undone, 0)] }
 
   turns = @game().turns
-  last = turns.find_last_where(turn => turn.side == :west or @opponent.rival is none) else 0
+  last = turns.find_last_where(turn => @opponent.is_person(turn.side)) else 0
   Voyage { ..self, moves: turns[..last].map(turn => turn.move) }
 }
 

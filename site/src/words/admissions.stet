@@ -33,7 +33,7 @@ pub fn admissions(consulted: [Consultation], opponent: Opponent) -> List<Admissi
   var found = List<Admission>()
   for side in Side.all {
     // A rival can't ask, but a save may have been edited by hand.
-    if side == :east and opponent.rival is not none { continue }
+    if not opponent.is_person(side) { continue }
     rounds = rounds_of(consulted, side)
     if not rounds.is_empty() { found.push(Admission { side, rounds }) }
   }

@@ -18,6 +18,9 @@ claim every opponent: Opponent {
 
 pub Opponent is Json
 
+// Whether a person plays this side, and not a rival.
+pub fn Opponent.is_person(self, side: Side) -> Bool { side == :west or @rival is none }
+
 // The name that goes after "the" in a sentence, such as "Duchy".
 pub fn Opponent.short_name(self, side: Side) -> Text {
   if side == :west { "Republic" } else { @style }
