@@ -1,15 +1,24 @@
 // The dialog in which a player chooses an opponent and a sea.
 import widgets/dialog
+import ../rules/game { Game }
 import ../rules/survey { SeaNumber, last_sea }
 import ../session
 import ../words/nations { Opponent }
+
+// What a launch would lose, which the dialog warns of.
+type Loss = unfinished_game | atlas
+
+fn loss_of(replaced: Game) -> Loss? {
+  if replaced.turns.is_empty() { return none }
+  if replaced.is_over() { :atlas } else { :unfinished_game }
+}
 
 pub view NewGame(on.close) {
   var opponent = session.opponent
   var sea: SeaNumber? = 1 + Random.below(last_sea)
 
   // This includes a move that's still under way.
-  live replaced = session.voyage.game()
+  live loss = loss_of(session.voyage.game())
 
   fn start() {
     if session.start(@sea else return, @opponent) { on.close() }
@@ -17,7 +26,7 @@ pub view NewGame(on.close) {
 
   // The focus opens on an opponent, where a second Enter would launch before a warning was read.
   fn guard_launch(event: KeyEvent) {
-    if event.key == "Enter" and not @replaced.turns.is_empty() { event.prevent_default() }
+    if event.key == "Enter" and @loss is not none { event.prevent_default() }
   }
 
   <dialog.Dialog aria-label="New game" on.close={on.close()}>
@@ -49,10 +58,12 @@ pub view NewGame(on.close) {
       if @sea is none {
         <p class="warning" role="alert">"Choose a sea from 1 to {last_sea}."</p>
       }
-      if @replaced.is_over() {
-        <AtlasWarning/>
-      } else if not @replaced.turns.is_empty() {
-        <p class="warning">"This abandons the game that you’re playing."</p>
+      match @loss {
+        some(:atlas) => <AtlasWarning/>
+        some(:unfinished_game) => <p class="warning">
+          "This abandons the game that you’re playing."
+        </p>
+        none => {}
       }
       <footer>
         <button type="button" on.click={on.close()}>"Cancel"</button>
