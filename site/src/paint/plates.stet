@@ -45,11 +45,7 @@ pub fn paint_ages(pen: Pen, seas: [Sea], moment: F64) {
   fleets = Side.all.map(side => between(from.fleet(side), to.fleet(side), moment - F64(latest)))
   for side in Side.all { waters.paint_rope(pen, motion.taut(fleets[Int(side)]), side) }
   fish.paint_around(pen, from, 0.0, () => {
-    for side in Side.all {
-      spots = fleets[Int(side)]
-      vessels.paint_buoy(pen, side, spots[0], 0.0)
-      for boat in 0..3 { vessels.paint_boat(pen, side, boat, spots[boat + 1], 0.0) }
-    }
+    for side in Side.all { vessels.paint_fleet(pen, side, fleets[Int(side)], 0.0) }
   })
 }
 

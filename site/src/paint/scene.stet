@@ -2,14 +2,13 @@
 import math { tau }
 import ../rules/fleet { Boat, Move, Side }
 import ../rules/game { Game }
-import ../rules/grid { Point }
 import ../rules/lookout { Danger }
 import ../rules/moves { legal_moves }
 import ../rules/sea { Sea }
 import ./backdrop
 import ./fish
 import ./ink { Pen }
-import ./layout { spot_of }
+import ./layout { Spot, spot_of }
 import ./marks
 import ./motion
 import ./signals
@@ -106,18 +105,14 @@ fn paint_rowing(pen: Pen, game: Game, move: Move, fraction: F64, seconds: F64) {
   if side == :west { waters.paint(pen, ours, theirs) } else { waters.paint(pen, theirs, ours) }
 
   marks.paint_course(pen, side, from, move.to)
-  paint_afloat(pen, sea, seconds, except: from)
+  paint_afloat(pen, sea, seconds, except: spot_of(from))
   vessels.paint_boat(pen, side, move.boat, now_at, seconds, stroke_phase: 3.0 * tau * fraction)
 }
 
-pub fn paint_afloat(pen: Pen, sea: Sea, seconds: F64, except: Point? = none) {
+pub fn paint_afloat(pen: Pen, sea: Sea, seconds: F64, except: Spot? = none) {
   fish.paint_around(pen, sea, seconds, () => {
     for side in Side.all {
-      fleet = sea.fleet(side)
-      vessels.paint_buoy(pen, side, spot_of(fleet.buoy), seconds)
-      for boat, at in fleet.boats {
-        if at != except { vessels.paint_boat(pen, side, boat, spot_of(at), seconds) }
-      }
+      vessels.paint_fleet(pen, side, sea.fleet(side).vessels().map(spot_of), seconds, except: except)
     }
   })
 }

@@ -7,6 +7,14 @@ import ./layout { Spot }
 
 fn spot(x: F64, y: F64) -> Spot { Spot { x, y } }
 
+// `spots` has the buoy and then the boats, as `Fleet.vessels` does. Any boat at `except` is left out.
+pub fn paint_fleet(pen: Pen, side: Side, spots: [Spot], seconds: F64, except: Spot? = none) {
+  paint_buoy(pen, side, spots[0], seconds)
+  for boat, at in spots[1..] {
+    if at != except { paint_boat(pen, side, Boat(boat), at, seconds) }
+  }
+}
+
 // `seconds` drives the swell, and `stroke_phase` the oars.
 pub fn paint_boat(
   pen: Pen,
@@ -32,7 +40,7 @@ pub fn paint_boat(
   pen.restore()
 }
 
-pub fn paint_buoy(pen: Pen, side: Side, at: Spot, seconds: F64) {
+fn paint_buoy(pen: Pen, side: Side, at: Spot, seconds: F64) {
   swell = (1.3 * seconds + F64(Int(side))).sin()
   paint_ripple(pen, at, 20.0 + 2.0 * swell)
   pen.save()
