@@ -81,7 +81,7 @@ view Page() {
     }
     if session.shows_atlas {
       <div class="binding">
-        <Atlas key={json.encode(session.voyage)} game={session.game} opponent={session.opponent}/>
+        <Atlas key={json.encode(session.voyage)} voyage={session.voyage}/>
       </div>
     } else {
       <Unshrinking><Playing/></Unshrinking>

@@ -8,7 +8,7 @@ import ../paint/plates
 import ../paint/poster
 import ../rules/fleet { Side }
 import ../rules/game { Game }
-import ../session
+import ../voyage { Voyage }
 import ../words/admissions { admissions }
 import ../words/history { Plate }
 import ../words/nations { Opponent }
@@ -16,24 +16,30 @@ import ./court { Court }
 import ./frontispiece { Frontispiece }
 import ./ledger { Ledger }
 
-pub view Atlas(game: Game, opponent: Opponent) {
+pub view Atlas(voyage: Voyage) {
+  live game = voyage.game()
+
+  opponent = voyage.opponent
+
   <main class="atlas">
     <div class="opening">
-      <TitlePage game={game} opponent={opponent}/>
-      <Frontispiece game={game}/>
+      <TitlePage voyage={voyage} game={@game}/>
+      <Frontispiece game={@game}/>
     </div>
     <h2 class="part">"The Twelve Ages"</h2>
     <div class="plates">
-      for plate in history.plates(game, opponent) { <PlateView plate={plate} opponent={opponent}/> }
+      for plate in history.plates(@game, opponent) {
+        <PlateView plate={plate} opponent={opponent}/>
+      }
     </div>
     <h2 class="part">"A Table of the Fisheries"</h2>
-    <Ledger game={game} opponent={opponent}/>
+    <Ledger game={@game} opponent={opponent}/>
     <toasts.ToastList/>
   </main>
 }
 
-fn save_poster(game: Game, opponent: Opponent) {
-  if poster.draw(game, opponent, session.voyage.consulted) is some(canvas)
+fn save_poster(voyage: Voyage, game: Game) {
+  if poster.draw(game, voyage.opponent, voyage.consulted) is some(canvas)
       and await canvas.blob("image/png") is some(picture) {
     Files.download(File([picture], "rowboat-atlas.png", type: "image/png"))
   } else {
@@ -41,26 +47,28 @@ fn save_poster(game: Game, opponent: Opponent) {
   }
 }
 
-view TitlePage(game: Game, opponent: Opponent) {
+view TitlePage(voyage: Voyage, game: Game) {
+  opponent = voyage.opponent
+
   <header class="title-page">
     <h1 tabindex="-1" autofocus>
       <small>"A New and Accurate "</small>"Atlas"<small>" of the Known Waters"</small>
     </h1>
     <p class="subtitle">
       "Shewing the Borders, Wedges and Pretensions of two Great Powers upon Sea No. "
-      "{session.voyage.sea}, corrected from the best Authorities"
+      "{voyage.sea}, corrected from the best Authorities"
     </p>
     <p class="verdict">{history.verdict(game, opponent)}</p>
-    for admission in admissions(session.voyage.consulted, opponent) {
+    for admission in admissions(voyage.consulted, opponent) {
       <p class="admission">{admission.sentence(opponent)}</p>
     }
     <p class="dedication">{history.dedication(game, opponent)}</p>
-    <Court voyage={session.voyage}/>
+    <Court voyage={voyage}/>
     <div class="actions">
       <button class="primary" on.click={commands.run(:new_game)}>
         <Icon name={icons.flag}/>"New game"
       </button>
-      <button on.click={await save_poster(game, opponent)}>
+      <button on.click={await save_poster(voyage, game)}>
         <Icon name={icons.download}/>"Save as a picture"
       </button>
       <button on.click={commands.run(:take_back)}><Icon name={icons.undo_2}/>"Take back"</button>
