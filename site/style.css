@@ -15,7 +15,9 @@
   --gold: #e9c46a;
 }
 
-/* The words that follow the aim mustn't move the chart by bringing a scrollbar, or by anchoring the scroll. */
+/* The words that follow the aim mustn't move the chart, and three things hold it still. The samples on .haul
+   and .rope, below, fix the height of what's above it. src/views/unshrinking.stet keeps the page from getting
+   shorter. These two rules stop the words from bringing a scrollbar, or from anchoring the scroll. */
 html { overflow-y: scroll }
 .game { overflow-anchor: none }
 
@@ -89,7 +91,9 @@ canvas { display: block; width: 100%; aspect-ratio: 860 / 740 }
 .gauge div { height: 6px; border-radius: 3px; background: repeating-linear-gradient(115deg, var(--nation) 0 5px, #fff8 5px 7px); transition: width 0.15s }
 
 /* These lines follow the aim, and a phone has them above the chart. So each gets its height from an unseen
-   sample that's as long as it can be, and never from its own words. Two zeros allow for the change's badge. */
+   sample that's as long as it can be, and never from its own words. The samples must match the words in
+   src/views/scoreboard.stet, and two more zeros allow for the change's badge. The rules on html and .game, above,
+   and src/views/unshrinking.stet do the rest of holding the chart still. */
 .haul, .rope { display: grid }
 .haul::before { content: "Next haul 00 −0000" }
 .rope::before { content: "Rope 00.0 of 00" }

@@ -34,9 +34,12 @@ pub fn paint_sketch(pen: Pen, fleet: Fleet, move: Move, paint: Str) {
   stroke(pen, paint, 2.5, dash: 9.0, gap: 8.0)
 }
 
+// An eighth of a turn, in radians.
+const diagonal = 0.785
+
 pub fn paint_cross(pen: Pen, point: Point) {
   center = spot_of(point)
-  for angle in [0.785, -0.785] {
+  for angle in [diagonal, -diagonal] {
     trace_line(pen, [center.away(angle, 15.0), center.away(angle, -15.0)])
     stroke(pen, ink.black, 4.0)
   }

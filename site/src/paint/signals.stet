@@ -11,6 +11,12 @@ import ./waters { border_of }
 const violet = "#5a1078"
 const green = "#0b5226"
 
+// The Admiral's star stays in the square that picks its point, so all of it can be pressed. Half of
+// its white outline lies beyond its tips, and that stops a little short of the square's edge.
+const star_outline = 8.0
+const star_clearance = 1.5
+const star_tip = layout.cell / 2.0 - star_clearance - star_outline / 2.0
+
 // The border that the worst wedge would make, as a zigzag.
 pub fn paint_wedge(pen: Pen, raider: Fleet, wedge: Move) {
   corners = border_of(raider.after(wedge))
@@ -41,14 +47,13 @@ pub fn paint_warning(pen: Pen, point: Point) {
   write(pen, "!", center, "bold 21px", "#fff")
 }
 
-// The Admiral's star stays in the square that picks its point, so all of it can be pressed.
 pub fn paint_counsel(pen: Pen, move: Move, is_aimed: Bool) {
   center = spot_of(move.to)
   trace_loop(pen, List.filled_by(10, i => {
-    center.away(tau * (F64(i) / 10.0 - 0.25), if i % 2 == 0 { 24.5 } else { 12.5 })
+    center.away(tau * (F64(i) / 10.0 - 0.25), if i % 2 == 0 { star_tip } else { 12.5 })
   }))
 
-  stroke(pen, "#fff", 8.0)
+  stroke(pen, "#fff", star_outline)
   stroke(pen, green, 4.0)
 
   // A hollow star lets a ground show through, but would be lost against the boat.

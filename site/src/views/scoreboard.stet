@@ -24,6 +24,8 @@ pub view Scoreboard() {
   </section>
 }
 
+// The lines for the haul and the rope get their height from samples of their words in style.css, so
+// that aiming can't move the chart. If you change the words, change the samples too.
 view Nation(side: Side) {
   live haul = helm.preview.haul(side)
   live change = @haul - session.game.sea.haul(side)

@@ -1,4 +1,5 @@
-// What the page tells a player about the move that they're weighing, or that they should have made.
+// What the page tells a player about a move in hand, what the lookout, the Admiral and an inquiry
+// report, and the whole chart in words for someone who can't see it.
 import ../inquiry { Stage }
 import ../rules/fleet { Move, Side }
 import ../rules/game { Game }
@@ -63,7 +64,6 @@ pub fn proceedings(stage: Stage) -> Text {
   }
 }
 
-// The whole chart in words, for someone who can't see it.
 pub fn positions(sea: Sea, opponent: Opponent) -> Text {
   fleets = Side.all.map(side => {
     fleet = sea.fleet(side)
