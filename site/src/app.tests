@@ -1,8 +1,23 @@
 // The page as a whole.
 import test_tabs { css, wait }
-import ./player { color_near, figures, open_first_visit, open_game, owner, row }
+import ./player {
+  color_near, figures, guidance, last_move, open_first_visit, open_game, owner, row, start_game,
+}
 
 with test_tabs
+
+test "README.md's first round goes as it says" {
+  set_time_limit(2m)
+  tab = open_first_visit()
+  start_game(tab, "Principality of Pedalo", "77")
+  for key in ["1", "right", "right", "up", "up"] { tab.press(key) }
+  expect guidance(tab)
+    == "Row to E2: your haul rises from 2 to 4, and the Principality’s stays at 2."
+  tab.press("enter")
+  wait(4s)
+  expect last_move(tab) == "1I10"
+  expect tab.texts(css(".landing")) == ["Round 1: the Republic lands 4, the Principality 4"]
+}
 
 test "the game fits a phone" {
   tab = open_game()

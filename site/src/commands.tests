@@ -113,7 +113,6 @@ test "holding an arrow keeps moving the aim" {
   expect guidance(tab).starts_with("Row to F4:")
 }
 
-// This is README.md's example.
 test "an arrow picks the first boat, but not with Ctrl, and Space rows" {
   set_time_limit(2m)
   tab = open_first_visit()
