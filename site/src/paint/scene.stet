@@ -112,7 +112,8 @@ fn paint_rowing(pen: Pen, game: Game, move: Move, fraction: F64, seconds: F64) {
 pub fn paint_afloat(pen: Pen, sea: Sea, seconds: F64, except: Spot? = none) {
   fish.paint_around(pen, sea, seconds, () => {
     for side in Side.all {
-      vessels.paint_fleet(pen, side, sea.fleet(side).vessels().map(spot_of), seconds, except: except)
+      spots = sea.fleet(side).vessels().map(spot_of)
+      vessels.paint_fleet(pen, side, spots, seconds, except: except)
     }
   })
 }

@@ -7,7 +7,7 @@ import ./layout { Spot }
 
 fn spot(x: F64, y: F64) -> Spot { Spot { x, y } }
 
-// `spots` has the buoy and then the boats, as `Fleet.vessels` does. Any boat at `except` is left out.
+// `spots` has the buoy and then the boats, as `Fleet.vessels` does. A boat at `except` is left out.
 pub fn paint_fleet(pen: Pen, side: Side, spots: [Spot], seconds: F64, except: Spot? = none) {
   paint_buoy(pen, side, spots[0], seconds)
   for boat, at in spots[1..] {

@@ -1,6 +1,6 @@
 // The words below the chart change with the aim. If that made the page shorter while it's scrolled
-// to its foot, the chart would slide down. style.css does the rest of holding it still, by its rules
-// on `html` and `.game`, and its samples on `.haul` and `.rope`.
+// to its foot, the chart would slide down. style.css does the rest of holding it still, by its
+// rules on `html` and `.game`, and its samples on `.haul` and `.rope`.
 import browser
 
 // Keeps the greatest height that its children have had since the window was last resized.
